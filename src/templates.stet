@@ -1,0 +1,156 @@
+// A template is the shape of a repeated message. It learns which of its words vary, and which
+// values are usual in each place, so that an odd value stands out in an ordinary message.
+
+import ./words { Word }
+
+// Something is common once it has been seen this many times, until it goes quiet.
+pub const sightings_to_be_common = 3
+pub const quiet_time = 10s
+
+// A place varies freely once it has held more different values than these.
+const max_usual_numbers = 8
+const max_usual_words = 16
+
+// A place that has held more words than this is written as *.
+const max_listed_words = 3
+
+pub type Template { slots: List<Slot>, streak: Streak }
+
+// One place in a template. `first` is what the template's first line had there.
+type Slot {
+  first: Text,
+  kind: words.Kind,
+  follows_space: Bool,
+  has_varied: Bool = false,
+  numbers: Values = :usual([]),
+  plain_words: Values = :usual([]),
+}
+
+type Values = usual(List<Value>) | anything
+type Value { text: Text, streak: Streak }
+
+// A run of sightings with no quiet time between them.
+type Streak { count: Int, last: MonotonicTime }
+
+pub fn Template.new(line: [Word], now: MonotonicTime) -> Template {
+  var slots =
+    line.map(word => Slot { first: word.text, kind: word.kind, follows_space: word.follows_space })
+
+  for at, word in line { slots[at].learn(word, now) }
+  Template { slots, streak: Streak.new(now) }
+}
+
+// Returns how many of the line's words agree with the template, or none if the line doesn't fit it.
+// To fit, it needs as many words, the same labels, and agreement in at least half of the places.
+// Numbers aren't counted, or a timestamp would make any two short messages look alike.
+pub fn Template.agreement(self, line: [Word]) -> Int? {
+  if line.size != @slots.size { return none }
+  var agreed = 0, differed = 0
+  for at, slot in @slots {
+    word = line[at]
+    if word.kind is :number and slot.kind is :number { continue }
+    if not slot.has_varied and word.text == slot.first {
+      agreed += 1
+    } else if word.kind is :label or slot.kind is :label {
+      return none
+    } else {
+      differed += 1
+    }
+  }
+
+  if agreed >= differed { agreed } else { none }
+}
+
+// Whether the template is common, and each of the line's words is common in its place.
+pub fn Template.is_routine(self, line: [Word], now: MonotonicTime) -> Bool {
+  @streak.is_common(now)
+    and line.size == @slots.size
+    and (every at in 0..line.size { @slots[at].is_common(line[at], now) })
+}
+
+pub fn Template.learn(edit self, line: [Word], now: MonotonicTime) {
+  require line.size == @slots.size
+
+  @streak.extend(now)
+  for at, word in line { @slots[at].learn(word, now) }
+}
+
+pub fn Template.last_seen(self) -> MonotonicTime { @streak.last }
+
+// The template as a person reads it, such as `scan * at {York|Leeds}`.
+pub fn Template.pattern(self) -> Text {
+  if @slots.is_empty() { return "(a blank line)" }
+  var pattern = ""
+  for slot in @slots {
+    if slot.follows_space and not pattern.is_empty() { pattern.push(' ') }
+    pattern.add(slot.pattern())
+  }
+
+  pattern
+}
+
+fn Slot.pattern(self) -> Text {
+  if not @has_varied { return @first }
+  if @numbers is :usual([])
+      and @plain_words is :usual(values)
+      and 2 <= values.size <= max_listed_words {
+    return "\{{values.map(value => value.text).join("|")}}"
+  }
+
+  "*"
+}
+
+fn Slot.is_common(self, word: Word, now: MonotonicTime) -> Bool {
+  if word.kind is :number {
+    @numbers.is_common(word.text, now)
+  } else {
+    @plain_words.is_common(word.text, now)
+  }
+}
+
+fn Slot.learn(edit self, word: Word, now: MonotonicTime) {
+  if word.text != @first { @has_varied = true }
+  if word.kind is :number {
+    @numbers.learn(word.text, now, max_usual_numbers)
+  } else {
+    // Otherwise a day's worth of rare statuses would add up to a place where anything goes. Numbers
+    // do add up, since a clock or a serial number may change slowly.
+    @plain_words.forget_quiet_if_full(now)
+    @plain_words.learn(word.text, now, max_usual_words)
+  }
+}
+
+fn Values.is_common(self, text: Str, now: MonotonicTime) -> Bool {
+  :usual(values) = self else return true
+  values.any(value => value.text == text and value.streak.is_common(now))
+}
+
+fn Values.learn(edit self, text: Str, now: MonotonicTime, max_values: Size) {
+  if edit self is :usual(values) {
+    if values.find_where(value => value.text == text) is some(at) {
+      values[at].streak.extend(now)
+    } else if values.size < max_values {
+      values.push(Value { text, streak: Streak.new(now) })
+    } else {
+      self = :anything
+    }
+  }
+}
+
+fn Values.forget_quiet_if_full(edit self, now: MonotonicTime) {
+  if edit self is :usual(values) and values.size == max_usual_words {
+    values.retain(value => not value.streak.is_quiet(now))
+  }
+}
+
+fn Streak.new(now: MonotonicTime) -> Streak { Streak { count: 1, last: now } }
+fn Streak.is_quiet(self, now: MonotonicTime) -> Bool { now - @last > quiet_time }
+
+fn Streak.is_common(self, now: MonotonicTime) -> Bool {
+  @count >= sightings_to_be_common and not @is_quiet(now)
+}
+
+fn Streak.extend(edit self, now: MonotonicTime) {
+  @count = if @is_quiet(now) { 1 } else { @count + 1 }
+  @last = now
+}

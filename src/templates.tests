@@ -1,0 +1,79 @@
+const start = MonotonicTime.distant_past()
+
+fn learned(lines: [Text]) -> Template {
+  var template = Template.new(words.split(lines[0]), start)
+  for line in lines[1..] { template.teach(line, start) }
+  template
+}
+
+fn Template.teach(edit self, line: Str, now: MonotonicTime) {
+  expect @fits(line)
+  @learn(words.split(line), now)
+}
+
+fn Template.fits(self, line: Str) -> Bool { @agreement(words.split(line)) is not none }
+
+fn Template.knows(self, line: Str, after: Duration = 0s) -> Bool {
+  @is_routine(words.split(line), start + after)
+}
+
+fn name(n: Int) -> Text { "x".repeat(n + 1) }
+
+test "a pattern has a mark for each word that varied, and keeps the others" {
+  expect learned(["v2 scan id=PK1 at York", "v2 scan id=PK2 at Leeds"]).pattern()
+    == `v2 scan id=* at {York|Leeds}`
+  expect learned(List.filled_by(4, n => "login by {name(n)}")).pattern() == "login by *"
+  expect learned([" "]).pattern() == "(a blank line)"
+}
+
+test "a line fits if it has the same labels and half of the words" {
+  template = learned(["12:00:01 scan done at=York"])
+  expect template.fits("12:00:02 sort done at=Leeds")
+  expect not template.fits("12:00:01 sort failed at=Leeds")
+  expect not template.fits("12:00:01 scan done to=York")
+  expect not template.fits("12:00:01 scan done at=York again")
+  expect not learned(["1 2 3 4 started"]).fits("1 2 3 4 crashed")
+}
+
+test "a template can't wear away until everything fits it" {
+  expect not learned(["a b c d", "a b x y"]).fits("a z c d")
+}
+
+test "a message is routine after three sightings, until it goes quiet" {
+  expect not learned(["tick", "tick"]).knows("tick")
+
+  var template = learned(["tick", "tick", "tick"])
+  expect template.knows("tick", after: 10s)
+  expect not template.knows("tick", after: 10001ms)
+  template.teach("tick", start + 11s)
+  expect not template.knows("tick", after: 11s)
+}
+
+test "an odd value stands out in a routine message" {
+  template = learned(List.filled_by(50, n => "scan PK{n} code 200 status ok"))
+  expect template.knows("scan PK999 code 200 status ok")
+  expect not template.knows("scan PK999 code 200 status DAMAGED")
+  expect not template.knows("scan PK999 code 500 status ok")
+  expect not template.knows("scan UNREADABLE code 200 status ok")
+}
+
+test "a place varies freely after 9 different numbers or 17 different words" {
+  expect not learned(List.filled_by(8, n => "took {n}")).knows("took 99")
+  expect learned(List.filled_by(9, n => "took {n}")).knows("took 99")
+  expect not learned(List.filled_by(16, n => "by {name(n)}")).knows("by ann")
+  expect learned(List.filled_by(17, n => "by {name(n)}")).knows("by ann")
+}
+
+test "rare words never become routine, however many there are in a day" {
+  var template = learned(["status ok"])
+  for second in 0..3600 {
+    template.teach("status ok", start + 1s * second)
+    if second % 30 == 0 {
+      rare = "status {name(second / 30 % 40)}"
+      expect not template.knows(rare, after: 1s * second)
+      template.teach(rare, start + 1s * second)
+    }
+  }
+
+  expect template.knows("status ok", after: 1h)
+}
