@@ -1,0 +1,140 @@
+// Decides whether each line is shown or folded, and keeps the count of both.
+
+import ./lines { Piece }
+import ./templates { Template }
+import ./words { Word }
+
+// How many of its latest lines a counter keeps. The log has all of them.
+pub const lines_kept = 200
+
+// How many templates without a counter are remembered. Forgetting one only means that its next line
+// is shown as new.
+const max_candidates = 1000
+
+// What the service prints this soon after a command is probably the reply.
+const reply_time = 1s
+
+pub type Folder {
+  pub readonly received: Int = 0,
+  pub readonly shown: Int = 0,
+  pub readonly counters: List<Counter> = [],  // Counter number n is at n - 1, for good.
+  pub readonly followed: List<Text> = [],
+  pub readonly unprinted: List<ShownLine> = [],
+  candidates: List<Template> = [],
+  replies_until: MonotonicTime = MonotonicTime.distant_past(),
+}
+  claim @received == @shown + @counters.sum(counter => counter.count)
+
+pub type Counter {
+  pub readonly template: Template,
+  pub readonly count: Int = 0,
+  pub readonly latest: Deque<Text> = Deque(),
+}
+
+pub data ShownLine { text: Text, reason: Reason }
+pub type Reason = new_template | rare | followed
+
+type Verdict = show(Reason) | fold(Size)
+
+pub fn Folder.new() -> Folder { Folder {} }
+
+pub fn Folder.folded(self) -> Int {
+  claim result + @shown == @received
+
+  @counters.sum(counter => counter.count)
+}
+
+// A line that's too long to be held whole is never folded, since any part of it might name a
+// parcel.
+pub fn Folder.receive(edit self, piece: Piece, now: MonotonicTime) {
+  match piece {
+    :whole(line) => @receive_line(line, now)
+    :start_of_long_line(text) => @show(text, :rare)
+    :more_of_long_line(text) => @unprinted.push(ShownLine { text, reason: :rare })
+  }
+}
+
+fn Folder.receive_line(edit self, line: Str, now: MonotonicTime) {
+  if @names_followed_parcel(line) { return @show(line, :followed) }
+  match @classify(words.split(line), now) {
+    :show(reason) => @show(line, reason)
+    :fold(at) => @fold(line, at)
+  }
+}
+
+// Any mention counts, even inside a longer word, since showing too much is the smaller mistake.
+fn Folder.names_followed_parcel(self, line: Str) -> Bool {
+  @followed.any(parcel => line.lower_ascii().contains(parcel.lower_ascii()))
+}
+
+// Learns from the line, and gives its template a counter if this is the first line to be folded.
+// Nothing is learned from a reply, so that a table that the engineer asked for is shown whole.
+fn Folder.classify(edit self, line: [Word], now: MonotonicTime) -> Verdict {
+  is_reply = now < @replies_until
+  if closest(@counters.size, at => @counters[at].template.agreement(line)) is some(at) {
+    is_routine = @counters[at].template.is_routine(line, now)
+    if is_routine or not is_reply { @counters[at].template.learn(line, now) }
+    return if is_routine { :fold(at) } else { :show(:rare) }
+  }
+
+  if closest(@candidates.size, at => @candidates[at].agreement(line)) is some(at) {
+    is_routine = @candidates[at].is_routine(line, now)
+    if is_routine or not is_reply { @candidates[at].learn(line, now) }
+    if not is_routine { return :show(:rare) }
+    @counters.push(Counter { template: @candidates.remove(at) })
+    return :fold(@counters.size - 1)
+  }
+
+  if not is_reply { remember(edit @candidates, Template.new(line, now)) }
+  :show(:new_template)
+}
+
+// Returns the position with the most agreement, and the earliest of those that tie.
+fn closest(count: Size, agreement: fn(Size) -> Int?) -> Size? {
+  var best: Size? = none, best_score = -1
+  for at in 0..count {
+    if agreement(at) is some(score) and score > best_score { (best, best_score) = (at, score) }
+  }
+
+  best
+}
+
+fn remember(edit candidates: List<Template>, take template: Template) {
+  if candidates.size >= max_candidates
+      and candidates.find_min_by(each => each.last_seen()) is some(stalest) {
+    _ = candidates.remove(stalest)
+  }
+
+  candidates.push(template)
+}
+
+fn Folder.show(edit self, text: Str, reason: Reason) {
+  @received += 1
+  @shown += 1
+  @unprinted.push(ShownLine { text, reason })
+}
+
+fn Folder.fold(edit self, line: Str, at: Size) {
+  @received += 1
+  edit counter = @counters[at]
+  counter.count += 1
+  if counter.latest.size == lines_kept { _ = counter.latest.pop_front() }
+  counter.latest.push_back(line)
+}
+
+pub fn Folder.take_unprinted(edit self) -> List<ShownLine> { replace(edit @unprinted, []) }
+
+pub fn Folder.expect_reply(edit self, now: MonotonicTime) { @replies_until = now + reply_time }
+
+pub fn Folder.follow(edit self, parcel: Str) {
+  if not @followed.any(each => each.equals_no_case_ascii(parcel)) { @followed.push(parcel) }
+}
+
+// Returns false if the parcel wasn't being followed.
+pub fn Folder.unfollow(edit self, parcel: Str) -> Bool {
+  at = @followed.find_where(each => each.equals_no_case_ascii(parcel)) else return false
+  _ = @followed.remove(at)
+  true
+}
+
+pub fn Folder.unfollow_all(edit self) { @followed.clear() }

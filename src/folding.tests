@@ -1,0 +1,128 @@
+const start = MonotonicTime.distant_past()
+
+// Returns why the line was shown, or none if it was folded.
+fn Folder.feed(edit self, line: Str, after: Duration = 0s) -> Reason? {
+  @receive(:whole(line), start + after)
+  printed = @take_unprinted()
+  expect printed.size <= 1 and printed.all(each => each.text == line)
+  printed.first()?.reason
+}
+
+fn scan(parcel: Int) -> Text { "scan PK{parcel} at York status ok" }
+
+fn flooded() -> Folder {
+  var folder = Folder.new()
+  for parcel in 1000..1500 { _ = folder.feed(scan(parcel)) }
+  folder
+}
+
+test "a repeated line is shown three times, and then counted" {
+  var folder = Folder.new()
+  expect List.filled_by(5, _ => folder.feed("tick")) == [:new_template, :rare, :rare, none, none]
+  expect (folder.received, folder.shown, folder.folded()) == (5, 3, 2)
+}
+
+test "a flood becomes one counter, which keeps its latest lines" {
+  folder = flooded()
+  [counter] = folder.counters else panic("there's one counter")
+  expect counter.template.pattern() == "scan * at York status ok"
+  expect (folder.shown, counter.count) == (9, 491)
+  expect counter.latest.map(line => line) == List.filled_by(200, n => scan(1300 + n))
+}
+
+test "new messages and odd values are shown in the middle of a flood" {
+  var folder = flooded()
+  expect folder.feed("database connection lost") == :new_template
+  expect folder.feed("scan PK7 at York status DAMAGED") == :rare
+  expect folder.feed(scan(8)) is none
+}
+
+test "a message that comes once a minute is always shown" {
+  var folder = Folder.new()
+  for minute in 0..100 {
+    expect folder.feed("backup done", after: 1m * minute) is not none
+  }
+}
+
+test "a parcel is shown for as long as it's followed, in either case" {
+  var folder = flooded()
+  folder.follow("pk77")
+  folder.follow("PK77")
+  for _ in 0..10 { expect folder.feed(scan(77)) == :followed }
+  expect folder.feed(scan(78)) is none
+  expect folder.unfollow("Pk77") and not folder.unfollow("PK77")
+  expect folder.feed(scan(77)) is none
+}
+
+test "a reply is shown whole, while the flood stays folded" {
+  var folder = flooded()
+  folder.expect_reply(start)
+  for row in 0..50 {
+    expect folder.feed("van {row} is loading", after: 999ms) is not none
+    expect folder.feed(scan(row), after: 999ms) is none
+  }
+
+  expect List.filled_by(4, _ => folder.feed("tick", after: 1s)).last() == some(none)
+}
+
+test "a long line is shown in all its parts, and counts once" {
+  var folder = Folder.new()
+  for _ in 0..10 {
+    folder.receive(:start_of_long_line("a"), start)
+    folder.receive(:more_of_long_line("b"), start)
+  }
+
+  expect (folder.received, folder.shown, folder.unprinted.size) == (10, 10, 20)
+}
+
+test "one-off messages push out only each other" {
+  var folder = flooded()
+  for n in 0..1100 {
+    label = "{n}".bytes.map(digit => "{Char(digit - '0' + 'a')}").join("")
+    expect folder.feed("{label}= x") == :new_template
+  }
+
+  expect folder.candidates.size == 1000
+  expect folder.feed(scan(1)) is none
+}
+
+// No two of these share a template, as each has its own number of words.
+table Message | start: Str {
+  scan        | "scan"
+  load        | "loaded on van"
+  alarm       | "belt 4 has jammed on"
+}
+
+type Parcel = Int where 100 <= it < 112
+
+type Step =
+  | print(Message, Parcel, times: u8)
+  | follow(Parcel)
+  | unfollow(Parcel)
+  | command
+  | wait(u8)
+
+test "the spec's rules hold through any session" (steps: List<Step>) {
+  var folder = Folder.new(), now = 0s
+  var followed = Set<Int>(), seen = Set<Message>(), received = 0, shown = 0
+  for step in steps {
+    match step {
+      :print(message, parcel, times) => for _ in 0..times % 8 {
+        is_shown = folder.feed("{message.start} PK{parcel}", after: now) is not none
+        is_first = seen.add(message)
+        if is_first or followed.has(parcel) { expect is_shown }
+        received += 1
+        shown += Int(is_shown)
+      }
+      :follow(parcel) => {
+        folder.follow("PK{parcel}")
+        _ = followed.add(parcel)
+      }
+      :unfollow(parcel) => expect folder.unfollow("PK{parcel}") == followed.swap_remove(parcel)
+      :command => folder.expect_reply(start + now)
+      :wait(tenths) => now += 100ms * Int(tenths)
+    }
+
+    expect (folder.received, folder.shown, folder.folded()) == (received, shown, received - shown)
+  }
+}
