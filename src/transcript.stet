@@ -1,0 +1,28 @@
+// The log on disk, which has the service's output byte for byte.
+
+import cores
+import io
+
+pub type Transcript { file: io.File, end: Size }
+
+// Adds to the file if it's already there. Fails as busy if another relay is writing it.
+pub fn Transcript.open(path: Path) -> Transcript {
+  file = io.open_to_write(path)
+  file.lock(wait: 0s)
+  end = file.size()
+  Transcript { file, end }
+}
+
+pub fn Transcript.name(self) -> Str { @file.name }
+
+// After a failure, the same bytes can be added again, and they replace any part that was written.
+pub fn Transcript.add(edit self, bytes: [u8]) {
+  file = @file
+  end = @end
+
+  // Another thread does the writing, so that a slow disk doesn't hold up the keyboard.
+  cores.without_blocking(() => file.write_at(end, bytes))
+  @end += bytes.size
+}
+
+pub fn Transcript.sync(self) { @file.sync() }
