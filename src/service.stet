@@ -1,0 +1,85 @@
+// The service, running on a pseudo-terminal of its own.
+
+import exec
+import net
+import system
+import tasks
+
+pub type Service { child: exec.Child, terminal: net.ConnId }
+
+pub type StartError = not_runnable | failed(system.FsError)
+
+pub type Exit = exited(Int) | killed(Int)
+
+// `size` is (columns, rows).
+pub fn Service.start(program: Setting, arguments: [Text], size: (Int, Int)) -> Service {
+  var modes = exec.TerminalModes {}
+
+  // What's read has to be just what the service wrote, with no echo and no added carriage returns.
+  // Nothing that's typed may pause that output, or throw away the part that hasn't been read.
+  modes.set([:echo, :opost, :ixon], false)
+  modes.set([:noflsh], true)
+
+  options = exec.Start {
+    input: :terminal,
+    output: :terminal,
+    error: :terminal,
+    columns: size.0,
+    rows: size.1,
+    terminal_modes: modes,
+    settings: [exec.EnvVar { name: "TERM", value: "dumb" }],  // It can't move the cursor.
+  }
+
+  child = match exec.start(exec.any_program(program, arguments), options) {
+    :started(started) => started
+    :not_runnable => fail StartError.not_runnable
+    :failed(cause) => fail StartError.failed(cause)
+  }
+
+  terminal = Exec.stream(child, :input) else panic("the input is a terminal")
+  Service { child, terminal }
+}
+
+// A small read keeps the work between two looks at the keyboard short.
+const read_size = 4096
+
+// Returns what arrives within `wait`, which may be nothing, or none at the end of the output.
+pub fn Service.read(self, wait: Duration) -> List<u8>? {
+  var bytes = List<u8>()
+  match tasks.limit_waits(wait, () => Net.read(@terminal, edit bytes, read_size)) {
+    :ok(_) | :timed_out | :canceled => bytes
+    :closed | :malformed => none
+  }
+}
+
+// This is far more than a pseudo-terminal holds.
+const max_leftover_bytes = 1 << 20
+
+// Returns what the service left unread when it exited. It doesn't wait for the end of the output,
+// since a process that the service left running may keep the terminal open for good.
+pub fn Service.read_leftovers(self) -> List<u8> {
+  var bytes = List<u8>()
+  while bytes.size < max_leftover_bytes {
+    if Net.read_some(@terminal, edit bytes, read_size) is :ok(0) | :closed | :broken { break }
+  }
+
+  bytes
+}
+
+// Returns none if the wait is canceled.
+pub fn Service.wait(self) -> Exit? {
+  match exec.wait_for_end(@child) {
+    :exited(code) => :exited(code)
+    :killed(signal) => :killed(signal)
+    :timed_out => none
+    :gone => panic("the service is waited for only until it ends")
+  }
+}
+
+// The code that a shell would report.
+pub fn Exit.code(self) -> u8 {
+  match self {
+    :exited(code) => u8(code)
+    :killed(signal) => u8(128 + signal)
+  }
+}
