@@ -1,0 +1,71 @@
+// Prints lines into the terminal's own scrollback, above a footer that stays on its last rows.
+
+import colors
+import extra/tui
+
+pub type Row = List<tui.Run>
+
+// The service is made to wait while this much is waiting to be printed, so that no line is dropped.
+const max_waiting_rows = 2000
+const max_waiting_bytes = 256 << 10
+
+pub type Screen {
+  pub readonly columns: Int,
+  pub readonly rows: Int,
+  display: tui.InPlace,
+  height: Int,  // The rows below the last printed line, which are drawn again in each frame.
+  waiting: List<Row> = [],
+  waiting_bytes: Int = 0,
+}
+
+// The rows at the foot of the terminal. The cursor is in the last one.
+pub data Footer { rows: List<Row>, cursor_column: Int }
+
+// `size` is (columns, rows).
+pub fn Screen.new(size: (Int, Int), palette: colors.ColorSupport) -> Screen {
+  // A paste arrives as keys, as it would at the service's own console.
+  display = tui.InPlace.new(tui.Modes { paste: false, palette }, size)
+  Screen { columns: size.0, rows: size.1, display, height: size.1 }
+}
+
+pub fn Screen.resize(edit self, size: (Int, Int)) {
+  @height += max(size.1 - @rows, 0)
+  (@columns, @rows) = size
+  @display.resize(size)
+}
+
+pub fn Screen.print(edit self, take row: Row) {
+  @waiting_bytes += row.sum(run => run.text.size)
+  @waiting.push(row)
+}
+
+pub fn Screen.has_room(self) -> Bool {
+  @waiting.size < max_waiting_rows and @waiting_bytes < max_waiting_bytes
+}
+
+// Returns what to write to the terminal. `unfinished` goes just below the printed lines.
+pub fn Screen.draw(edit self, unfinished: Str, footer: Footer) -> Text {
+  // The frame gives up only the rows that printed lines take, or the footer would move up.
+  @height = min(max(@height - @waiting.size, footer.rows.size + 1), @rows)
+
+  var frame = tui.Frame.new((@columns, @height))
+  top = @height - footer.rows.size
+  if top > 0 { frame.put(0, 0, unfinished, tui.Style {}) }
+  for at, row in footer.rows { frame.put_row(0, top + at, row) }
+  frame.cursor = (footer.cursor_column, @height - 1)
+  @print_above(frame)
+}
+
+// Returns what to write to print the last lines and take the footer away.
+pub fn Screen.close(edit self) -> Text {
+  last_lines = @print_above(tui.Frame.new((@columns, 1)))
+  last_lines + @display.restore()
+}
+
+fn Screen.print_above(edit self, frame: tui.Frame) -> Text {
+  @waiting_bytes = 0
+  printed = replace(edit @waiting, [])
+  @display.draw(printed, frame)
+}
+
+pub fn row(text: Str, style: tui.Style = tui.Style {}) -> Row { [tui.Run { text, style }] }

@@ -1,0 +1,43 @@
+import extra/tui
+
+fn footer(height: Size) -> Footer {
+  Footer { rows: List.filled(height, row("counter")) + [row("> typed")], cursor_column: 7 }
+}
+
+// Everything on the terminal, with its scrollback and without its blank rows.
+fn history(pane: tui.Pane) -> List<Text> {
+  scrolled = pane.scrollback_size()
+  rows = List.filled_by(scrolled, n => pane.frame(scrolled - n).text().cut('\n').0 + "")
+  (rows + pane.frame(0).text().lines().map(line => line + "")).filter(line => not line.is_empty())
+}
+
+test "the input line stays on the last row, and each line is printed once" (
+  frames: List<(u8, u8)>,
+) {
+  var screen = Screen.new((20, 8), :plain), pane = tui.Pane.new(20, 8, 1000)
+  var printed: List<Text> = ["$ flood"]
+  _ = pane.push("$ flood\r\n")
+  for (lines, height) in frames.first_items(10) {
+    for _ in 0..lines % 12 {
+      printed.push("line {printed.size}")
+      screen.print(row(printed[printed.size - 1]))
+    }
+
+    _ = pane.push(screen.draw("prompt>", footer(height % 12)))
+    expect pane.frame(0).text().lines().get(7) == "> typed"
+    expect pane.frame(0).cursor == (7, 7)
+  }
+
+  _ = pane.push(screen.close())
+  expect history(pane) == printed
+}
+
+test "there's no room while many lines or bytes wait to be printed" {
+  var screen = Screen.new((20, 8), :plain)
+  for _ in 0..2000 { screen.print(row("")) }
+  expect not screen.has_room()
+  _ = screen.draw("", footer(0))
+  expect screen.has_room()
+  screen.print(row("x".repeat(256 << 10)))
+  expect not screen.has_room()
+}
