@@ -1,9 +1,9 @@
 import cli
 import io
 import system
+import terminal
 import time
-import ./folding { Folder }
-import ./lines { Splitter }
+import ./relay
 import ./service { Service, StartError }
 import ./transcript { Transcript }
 
@@ -23,9 +23,12 @@ const relay_failed: u8 = 125
 const cannot_run: u8 = 126
 const not_found: u8 = 127
 
+// After a signal, the relay is killed if it hasn't finished in this time.
+const shutdown_time = 15s
+
 fn main() -> u8 {
   options = cli.read<Options>("flood") catch e { return cli.report(e) }
-  relay(options) catch e {
+  run(options) catch e {
     name = options.command.text()
     return match e {
       StartError(:failed(:missing)) => io.report(not_found, "flood: {name}: no such command")
@@ -36,18 +39,18 @@ fn main() -> u8 {
   }
 }
 
-fn relay(options: Options) -> u8 {
-  var transcript = Transcript.open(options.log?.path() else default_log(Clock.now()))
-  service = Service.start(options.command.setting(), options.arguments.texts(), (80, 24))
-  var splitter = Splitter.new(), folder = Folder.new()
-  while service.read(forever) is some(bytes) {
-    transcript.add(bytes)
-    for piece in splitter.push(bytes) { folder.receive(piece, Clock.monotonic()) }
-    for line in folder.take_unprinted() { Console.print(line.text) }
+fn run(options: Options) -> u8 {
+  if not (Terminal.is_terminal(:input) and Terminal.is_terminal(:output)) {
+    fail terminal.NoTerminal {}
   }
 
-  transcript.sync()
-  (service.wait() else panic("nothing cancels this")).code()
+  var transcript = Transcript.open(options.log?.path() else default_log(Clock.now()))
+  (exit, _) = terminal.in_place(shutdown_time, screen => {
+    service = Service.start(options.command.setting(), options.arguments.texts(), screen.size())
+    relay.run(service, edit transcript, screen)
+  })
+
+  exit.code()
 }
 
 fn default_log(now: Moment) -> Path {

@@ -1,27 +1,61 @@
 // These tests run the real main on a simulated machine, with a script in place of the service.
-import exec { Script }
-import server/scenarios { CommandResult, read_file, run_command }
+import exec { Script, ScriptStep }
+import extra/tui
+import server/scenarios { HostProcess, becomes_true, read_file, run_command, start_command }
+
+with scenarios
 
 fn scans(from: Int, to: Int) -> Text {
   List.filled_by(to - from, n => "scan PK{from + n} at York\n").join("")
 }
 
-test "a flood is folded, and the log has all of it" with scenarios {
+// Runs the scene against a relay whose service takes these steps, and then exits with 3.
+fn with_relay(steps: List<ScriptStep>, scene: fn(HostProcess)) {
   scenarios.run(main, autostart: false, () => {
-    output = scans(1000, 2000) + "belt jammed\n"
-    Exec.register("tracker", Script { code: 3, steps: [:stdout(output)] })
-    expect run_command("--log log tracker --fast")
-      == CommandResult { exit_code: 3, stdout: scans(1000, 1009) + "belt jammed\n" }
-    expect read_file("log") == output
+    Exec.register("tracker", Script { code: 3, steps })
+    scene(start_command("--log log tracker --fast", has_terminal: true))
+  })
+}
+
+fn screen_of(flood: HostProcess) -> Text {
+  var pane = tui.Pane.new(80, 24, 0)
+  _ = pane.push(flood.terminal_output().bytes)
+  pane.frame(0).text()
+}
+
+fn comes_to_show(flood: HostProcess, text: Str) -> Bool {
+  becomes_true(1s, () => screen_of(flood).contains(text))
+}
+
+test "a flood is folded into a live counter, and the log has all of it" {
+  first = scans(1000, 2000) + "belt jammed\ntracker> "
+  with_relay([:stdout(first), :sleep(1m), :stdout("bye")], flood => {
+    expect comes_to_show(flood, "1,001 received = 10 shown + 991 folded")
+    rows = screen_of(flood).lines().map(line => line + "")
+    expect rows[1..12].join("\n") == scans(1000, 1009) + "belt jammed\ntracker>"
+    expect rows[21].starts_with(" #1        991") and rows[21].ends_with("scan * at York")
+    expect rows[23] == ">"
+
+    expect flood.wait_for_exit(2m) == 3
+    expect screen_of(flood).contains("tracker> bye\n")
+    expect screen_of(flood).contains("flood: 1,002 received = 11 shown + 991 folded")
+    expect read_file("log") == first + "bye"
     expect Exec.calls.last() == ["tracker", "--fast"]
   })
 }
 
-test "a service that can't start gives a shell's exit code" with scenarios {
+test "a service that can't start gives a shell's exit code" {
   scenarios.run(main, autostart: false, () => {
     Exec.only_scripts = true
     Exec.register("notes.txt", Script { runnable: false })
-    expect run_command("missing").exit_code == 127
-    expect run_command("notes.txt").exit_code == 126
+    expect start_command("missing", has_terminal: true).wait_for_exit(1s) == 127
+    expect start_command("notes.txt", has_terminal: true).wait_for_exit(1s) == 126
+  })
+}
+
+test "without a terminal, nothing is started" {
+  scenarios.run(main, autostart: false, () => {
+    expect run_command("--log log tracker").exit_code == 125
+    expect read_file("log") is none
   })
 }

@@ -1,0 +1,107 @@
+// The tasks that connect the service, the log and the terminal to the session. Each waits for just
+// one of them, so a slow terminal or a slow disk holds up nothing else.
+
+import io
+import tasks
+import terminal
+import ./service { Exit, Service }
+import ./session { Session }
+import ./transcript { Transcript }
+
+const frame_time = 25ms
+
+// How long an idle screen goes between frames, which keeps its rates current.
+const idle_frame_time = 1s
+
+// How often a silent service is checked for having exited.
+const exit_check_time = 100ms
+
+const needs_drawing = tasks.Notify.new()
+const progressed = tasks.Notify.new()
+
+// The relay goes through these in order.
+type Stage = running | exited | drained
+
+type State { session: Session, stage: Stage = :running, has_changed: Bool = true }
+
+shared port Relay = State { receive, resize, draw, close, has_room, is_stale, reach, has_reached }
+
+// Returns how the service ended, once all its output has been logged and drawn.
+pub fn run(service: Service, edit transcript: Transcript, screen: terminal.Screen) -> Exit {
+  var session = Session.new(screen.size(), terminal.palette(:output), Clock.monotonic())
+  session.note("the complete output is in {transcript.name()}")
+  with Relay = State { session } {
+    tasks.cancel_when(
+      () => tasks.all(() => drain(service, edit transcript), () => supervise(service), paint).1,
+      () => while screen.wait_for_resize() { Relay.resize(screen.size()) },
+    )
+  }
+}
+
+fn drain(service: Service, edit transcript: Transcript) {
+  while not Relay.has_reached(:exited) {
+    _ = progressed.wait_until(() => Relay.has_room() or Relay.has_reached(:exited))
+    output = service.read(exit_check_time) else break
+    pass_on(output, edit transcript)
+    _ = tasks.yield_now()
+  }
+
+  _ = progressed.wait_until(() => Relay.has_reached(:exited))
+  pass_on(service.read_leftovers(), edit transcript)
+  transcript.sync()
+  Relay.reach(:drained)
+}
+
+fn pass_on(output: [u8], edit transcript: Transcript) {
+  if output.is_empty() { return }
+  transcript.add(output)
+  Relay.receive(output, Clock.monotonic())
+}
+
+fn supervise(service: Service) -> Exit {
+  exit = service.wait() else fail NoAnswer {}
+  Relay.reach(:exited)
+  exit
+}
+
+fn paint() {
+  while not Relay.has_reached(:drained) {
+    io.write_stdout(Relay.draw(Clock.monotonic()))
+    _ = tasks.sleep(frame_time)
+    _ = needs_drawing.wait_until(idle_frame_time, () => Relay.is_stale())
+  }
+
+  io.write_stdout(Relay.close(Clock.monotonic()))
+}
+
+fn State.receive(edit self, output: [u8], now: MonotonicTime) {
+  @session.receive(output, now)
+  @redraw()
+}
+
+fn State.resize(edit self, size: (Int, Int)) {
+  @session.resize(size)
+  @redraw()
+}
+
+fn State.draw(edit self, now: MonotonicTime) -> Text {
+  @has_changed = false
+  progressed.wake_all()
+  @session.draw(now)
+}
+
+fn State.close(edit self, now: MonotonicTime) -> Text { @session.close(now) }
+fn State.has_room(self) -> Bool { @session.has_room() }
+fn State.is_stale(self) -> Bool { @has_changed }
+fn State.has_reached(self, stage: Stage) -> Bool { Int(@stage) >= Int(stage) }
+
+fn State.reach(edit self, stage: Stage) {
+  if not @has_reached(stage) { @stage = stage }
+  progressed.wake_all()
+  @redraw()
+}
+
+fn State.redraw(edit self) {
+  @has_changed = true
+  needs_drawing.wake_all()
+}
