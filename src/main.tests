@@ -1,5 +1,6 @@
 // These tests run the real main on a simulated machine, with a script in place of the service.
 import exec { Script, ScriptStep }
+import tasks
 import extra/tui
 import server/scenarios { HostProcess, becomes_true, read_file, run_command, start_command }
 
@@ -57,5 +58,35 @@ test "without a terminal, nothing is started" {
   scenarios.run(main, autostart: false, () => {
     expect run_command("--log log tracker").exit_code == 125
     expect read_file("log") is none
+  })
+}
+
+test "a command is typed and answered while the flood goes on" {
+  flood_steps =
+    List.filled_by(100, n => [ScriptStep.stdout(scans(n * 20, n * 20 + 20)), :sleep(10ms)])
+  steps = flood_steps.flat_map(pair => pair)
+    + [:read_until("status\r"), :stdout("all well\n"), :sleep(1m)]
+  with_relay(steps, flood => {
+    expect comes_to_show(flood, "scan * at York")
+    for key in "status".chars {
+      flood.type_text("{key}")
+      _ = tasks.sleep(50ms)
+    }
+
+    expect comes_to_show(flood, "\n> status")
+    flood.type_text("\r")
+    expect becomes_true(3s, () => screen_of(flood).contains("> status\nall well\n"))
+    expect screen_of(flood).contains("2,001 received = 10 shown + 1,991 folded")
+  })
+}
+
+test "the service's terminal follows the size of the real one" {
+  with_relay([:sleep(1m)], flood => {
+    expect comes_to_show(flood, "0 received")
+    flood.resize(100, 30)
+    expect becomes_true(
+      1s,
+      () => Exec.resize.calls.any(call => (call.args.columns, call.args.rows) == (100, 30)),
+    )
   })
 }

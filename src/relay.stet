@@ -4,6 +4,8 @@
 import io
 import tasks
 import terminal
+import extra/tui
+import ./keyboard { Keyboard, SignalKey }
 import ./service { Exit, Service }
 import ./session { Session }
 import ./transcript { Transcript }
@@ -16,6 +18,10 @@ const idle_frame_time = 1s
 // How often a silent service is checked for having exited.
 const exit_check_time = 100ms
 
+// How soon input is offered again to a service that had no room for it.
+const resend_time = 20ms
+
+const needs_sending = tasks.Notify.new()
 const needs_drawing = tasks.Notify.new()
 const progressed = tasks.Notify.new()
 
@@ -24,7 +30,20 @@ type Stage = running | exited | drained
 
 type State { session: Session, stage: Stage = :running, has_changed: Bool = true }
 
-shared port Relay = State { receive, resize, draw, close, has_room, is_stale, reach, has_reached }
+shared port Relay = State {
+  receive,
+  press,
+  press_signal_key,
+  unsent,
+  mark_sent,
+  resize,
+  draw,
+  close,
+  has_room,
+  is_stale,
+  reach,
+  has_reached,
+}
 
 // Returns how the service ended, once all its output has been logged and drawn.
 pub fn run(service: Service, edit transcript: Transcript, screen: terminal.Screen) -> Exit {
@@ -33,7 +52,11 @@ pub fn run(service: Service, edit transcript: Transcript, screen: terminal.Scree
   with Relay = State { session } {
     tasks.cancel_when(
       () => tasks.all(() => drain(service, edit transcript), () => supervise(service), paint).1,
-      () => while screen.wait_for_resize() { Relay.resize(screen.size()) },
+      () => _ = tasks.all(
+        () => read_keys(service),
+        () => send_input(service),
+        () => track_size(service, screen),
+      ),
     )
   }
 }
@@ -64,6 +87,39 @@ fn supervise(service: Service) -> Exit {
   exit
 }
 
+fn read_keys(service: Service) {
+  var keyboard = Keyboard.new()
+  while not tasks.is_canceled() {
+    inputs = match tasks.limit_waits(keyboard.timeout(), () => Stdin.read(4096)) {
+      :ok(bytes) => keyboard.push(bytes)
+      :timed_out => keyboard.flush()
+      :canceled | :closed | :failed(_) | :malformed => return
+    }
+
+    for input in inputs {
+      match input {
+        :signal(key) =>
+          Relay.press_signal_key(key, service.signal_foreground(key.signal), Clock.monotonic())
+        :event(event) => Relay.press(event, Clock.monotonic())
+      }
+    }
+  }
+}
+
+fn send_input(service: Service) {
+  while needs_sending.wait_until(() => not Relay.unsent().is_empty()) {
+    Relay.mark_sent(service.write(Relay.unsent()))
+    if not Relay.unsent().is_empty() and tasks.sleep(resend_time) is not :woke { return }
+  }
+}
+
+fn track_size(service: Service, screen: terminal.Screen) {
+  while screen.wait_for_resize() {
+    service.resize(screen.size())
+    Relay.resize(screen.size())
+  }
+}
+
 fn paint() {
   while not Relay.has_reached(:drained) {
     io.write_stdout(Relay.draw(Clock.monotonic()))
@@ -78,6 +134,21 @@ fn State.receive(edit self, output: [u8], now: MonotonicTime) {
   @session.receive(output, now)
   @redraw()
 }
+
+fn State.press(edit self, event: tui.Event, now: MonotonicTime) {
+  @session.press(event, now)
+  needs_sending.wake_all()
+  @redraw()
+}
+
+fn State.press_signal_key(edit self, key: SignalKey, was_signaled: Bool, now: MonotonicTime) {
+  @session.press_signal_key(key, was_signaled, now)
+  needs_sending.wake_all()
+  @redraw()
+}
+
+fn State.unsent(self) -> List<u8> { @session.unsent }
+fn State.mark_sent(edit self, size: Size) { @session.mark_sent(size) }
 
 fn State.resize(edit self, size: (Int, Int)) {
   @session.resize(size)

@@ -4,6 +4,7 @@ import exec
 import net
 import system
 import tasks
+import unix { ProcessControl }
 
 pub type Service { child: exec.Child, terminal: net.ConnId }
 
@@ -64,6 +65,27 @@ pub fn Service.read_leftovers(self) -> List<u8> {
   }
 
   bytes
+}
+
+// Returns how many of the bytes the service had room for. It never waits.
+pub fn Service.write(self, bytes: [u8]) -> Size {
+  if Net.write_some(@terminal, bytes) is :sent(size) { size } else { 0 }
+}
+
+// Does what the terminal would do at a signal key. Writing the key wouldn't be enough, since it
+// would wait behind any input that the service hasn't read. Returns false if the service reads such
+// keys for itself, or can't be signaled, as when it runs as another user.
+pub fn Service.signal_foreground(self, signal: unix.SignalKind) -> Bool {
+  Exec.modes(@terminal) is :ok(modes)
+    and modes.has(:isig)
+    and Exec.foreground(@terminal) is :ok(group)
+    and group > 1
+    and ProcessControl.signal_group(group, signal) is :done
+}
+
+pub fn Service.resize(self, size: (Int, Int)) {
+  // It fails only if the service is gone.
+  _ = Exec.resize(@terminal, rows: size.1, columns: size.0)
 }
 
 // Returns none if the wait is canceled.

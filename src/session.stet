@@ -4,16 +4,24 @@ import colors
 import extra/tui
 import ./dashboard { Rates }
 import ./folding { Folder }
+import ./keyboard { SignalKey }
 import ./lines { Piece, Splitter }
 import ./screen { Footer, Screen, row }
 
 const max_counter_rows = 8
+const prompt = "> "
+
+// Linux silently cuts off a longer line that's typed at a terminal.
+const max_typed_bytes = 4095
+const end_of_input: u8 = 0x04
 
 pub type Session {
   splitter: Splitter = Splitter.new(),
   folder: Folder = Folder.new(),
   rates: Rates,
   screen: Screen,
+  editor: tui.Editor = tui.Editor.new([]),
+  pub readonly unsent: List<u8> = [],  // What has been typed, and the service has yet to take.
   alarm: Text? = none,
 }
 
@@ -36,6 +44,46 @@ table style_for(reason: folding.Reason) -> tui.Style {
   :followed     => tui.Style { color: :yellow, bold: true }
 }
 
+pub fn Session.press(edit self, event: tui.Event, now: MonotonicTime) {
+  match event {
+    :key(:enter, _) | :key(:char('j'), :ctrl) => @submit(now)
+    :key(:char('d'), :ctrl) if @editor.text().is_empty() => @unsent.push(end_of_input)
+    :key(:char('l'), :ctrl) => @screen.resize((@screen.columns, @screen.rows))
+    :key(:tab, :plain) => _ = @editor.handle_event(:paste("\t"))
+    else => _ = @editor.handle_event(event)
+  }
+}
+
+fn Session.submit(edit self, now: MonotonicTime) {
+  if @editor.text().size > max_typed_bytes {
+    return @note("a terminal takes only {max_typed_bytes.with_commas()} bytes in a line")
+  }
+
+  line = @editor.submit()
+  @echo(line)
+  @unsent.extend("{line}\r")
+  @folder.expect_reply(now)
+}
+
+fn Session.echo(edit self, typed: Str) {
+  @screen.print(row("{prompt}{typed}", tui.Style { color: :green }))
+}
+
+pub fn Session.mark_sent(edit self, size: Size) { @unsent.remove_range(0, size) }
+
+// As at a terminal, a signal key drops what was typed ahead of it. If no signal could be sent, the
+// service gets the key itself.
+pub fn Session.press_signal_key(edit self, key: SignalKey, was_signaled: Bool, now: MonotonicTime) {
+  @echo("{@editor.text()}{key.echo}")
+  @editor = tui.Editor.new(@editor.history)
+  if not @unsent.is_empty() {
+    @note("dropped {@unsent.size.with_noun("byte", "bytes")} of unsent input")
+  }
+
+  @unsent = if was_signaled { [] } else { [key.byte] }
+  @folder.expect_reply(now)
+}
+
 pub fn Session.has_room(self) -> Bool { @screen.has_room() }
 pub fn Session.resize(edit self, size: (Int, Int)) { @screen.resize(size) }
 
@@ -56,8 +104,9 @@ fn Session.footer(self, now: MonotonicTime) -> Footer {
     rows.push(dashboard.bar(alarm, @screen.columns, tui.Style { color: :red, reverse: true }))
   }
 
-  rows.push(row("> "))
-  Footer { rows, cursor_column: 2 }
+  (typed, (column, _)) = @editor.visible_rows(max(@screen.columns - prompt.size, 1), 1)
+  rows.push(row(prompt, tui.Style { bold: true }) + typed.flat_map(runs => runs))
+  Footer { rows, cursor_column: prompt.size + column }
 }
 
 // Returns the last thing to write, which leaves the counters and the totals in the scrollback.
