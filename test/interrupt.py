@@ -1,0 +1,66 @@
+#!/usr/bin/env python3
+"""Ctrl-C reaches the service promptly in the worst cases, and costs the log nothing."""
+import os, time
+from harness import Relay, python, wait_for
+
+# One thread floods, and never reads its input. The other notes when the signal arrives.
+SERVICE = """
+import os, signal, threading, time
+signal.pthread_sigmask(signal.SIG_BLOCK, [signal.SIGINT])
+def listen():
+    signal.sigwait([signal.SIGINT])
+    with open("time", "w") as file: file.write(str(time.monotonic()))
+    os.rename("time", "signaled")
+threading.Thread(target=listen).start()
+open("ready", "w").close()
+n = 0
+while not os.path.exists("signaled"):
+    print("".join(f"{LINE}\\n" for n in range(n, n + 100)), end="", flush=True)
+    n += 100
+print("total", n)
+"""
+FOLDED = "scan PK{n} at York"
+# No two of these have the same label, so every one is shown.
+UNIQUE = "{str(n).translate(dict(zip(range(48, 58), range(97, 107))))}= x"
+
+
+def check(name, line, is_terminal_stalled=False, typed_ahead=b""):
+    with Relay(python(SERVICE.replace("{LINE}", line))) as relay:
+        relay.read_until(lambda: os.path.exists("ready"), "the service")
+        relay.type(typed_ahead)
+        wait = wait_for if is_terminal_stalled else relay.read_until
+        flood_ends = time.monotonic() + 2
+        wait(lambda: time.monotonic() > flood_ends, "the flood")
+
+        pressed = time.monotonic()
+        relay.type(b"\x03")
+        wait(lambda: os.path.exists("signaled"), "the signal")
+        delay = float(open("signaled").read()) - pressed
+        assert relay.finish() == 0
+
+        *lines, last = relay.log().splitlines()
+        received, shown, folded = relay.totals()
+        print(f"{name}: {delay * 1000:.1f} ms, with {received} lines")
+        assert delay < 0.5
+        assert last == b"total %d" % len(lines)
+        assert received == shown + folded == len(lines) + 1
+        if line == UNIQUE:
+            assert relay.text().count("= x\r\n") == len(lines)
+
+
+check("a flood that's folded", FOLDED)
+check("a flood that's shown", UNIQUE)
+check("a stalled terminal", UNIQUE, is_terminal_stalled=True)
+check("input that isn't read", FOLDED, typed_ahead=(b"x" * 999 + b"\r") * 100)
+
+# A service that reads keys for itself gets the key, and no signal.
+with Relay(python("import os, tty; tty.setraw(0); print('raw'); print(os.read(0, 1))")) as relay:
+    relay.expect("raw")
+    relay.type(b"\x03")
+    assert relay.finish() == 0 and relay.log() == b"raw\nb'\\x03'\n"
+
+# In a shell, it's the running job that's interrupted.
+with Relay(["sh", "-mc", "trap : INT; sh -c 'echo started; exec sleep 100'; echo job $?"]) as relay:
+    relay.expect("started")
+    relay.type(b"\x03")
+    assert relay.finish() == 0 and relay.log().endswith(b"job 130\n"), relay.log()
