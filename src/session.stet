@@ -2,6 +2,7 @@
 
 import colors
 import extra/tui
+import ./commands
 import ./dashboard { Rates }
 import ./folding { Folder }
 import ./keyboard { SignalKey }
@@ -61,8 +62,27 @@ fn Session.submit(edit self, now: MonotonicTime) {
 
   line = @editor.submit()
   @echo(line)
-  @unsent.extend("{line}\r")
-  @folder.expect_reply(now)
+  request = commands.parse(line) catch mistake { return @note(mistake.advice) }
+  match request {
+    :send(text) => {
+      @unsent.extend("{text}\r")
+      @folder.expect_reply(now)
+    }
+    :follow(parcel) => @folder.follow(parcel)
+    :unfollow(some(parcel)) => if not @folder.unfollow(parcel) {
+      @note("{parcel} isn't being followed")
+    }
+    :unfollow(none) => @folder.unfollow_all()
+    :counters => {
+      if @folder.counters.is_empty() { @note("nothing has been folded yet") }
+      @list_counters()
+    }
+    :help => for help_line in commands.help() { @note(help_line) }
+  }
+}
+
+fn Session.list_counters(edit self) {
+  for counter in dashboard.counter_list(@folder) { @screen.print(counter) }
 }
 
 fn Session.echo(edit self, typed: Str) {
@@ -112,7 +132,7 @@ fn Session.footer(self, now: MonotonicTime) -> Footer {
 // Returns the last thing to write, which leaves the counters and the totals in the scrollback.
 pub fn Session.close(edit self, now: MonotonicTime) -> Text {
   if @splitter.finish() is some(last) { @receive_piece(last, now) }
-  for counter in dashboard.counter_list(@folder) { @screen.print(counter) }
+  @list_counters()
   @note(dashboard.totals(@folder))
   @screen.close()
 }

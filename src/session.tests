@@ -67,3 +67,31 @@ test "a line that the terminal would cut short isn't sent" {
   desk.type_keys("\x7f\r")
   expect desk.session.unsent.size == 4096
 }
+
+test "a followed parcel's lines are shown, even with colors in its number" {
+  var desk = Desk.new(columns: 80)
+  desk.flood(1000, 1100)
+  desk.type_keys(":follow pk1150\r")
+  desk.flood(1100, 1200)
+  desk.session.receive("scan \x1b[1mPK\x1b[0m1150 at York\n", desk.now)
+  expect desk.look().contains("> :follow pk1150\nscan PK1150 at York\nscan PK1150 at York\n")
+  expect desk.look().contains("201 received = 11 shown + 190 folded | following pk1150")
+
+  desk.type_keys(each(":unfollow PK1150\r", ":unfollow\r"))
+  desk.flood(1100, 1200)
+  expect desk.look().contains("301 received = 11 shown + 290 folded | :help")
+  expect desk.session.unsent.is_empty()
+}
+
+test "the relay answers its own commands, and the service gets none of them" {
+  var desk = Desk.new()
+  desk.flood(1000, 1100)
+  (keys, answer) = each(
+    (":counters\r", "> :counters\n #1         91           scan * at York\n"),
+    (":help\r", "flood: :follow PARCEL"),
+    (":unfollow PK1\r", "flood: PK1 isn't being followed"),
+    (":fallow PK1\r", "flood: there's no command :fallow"),
+  )
+  desk.type_keys(keys)
+  expect desk.look().contains(answer) and desk.session.unsent.is_empty()
+}

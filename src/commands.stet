@@ -1,0 +1,49 @@
+// A typed line that begins with a colon is for the relay, and any other is for the service.
+
+pub type Request = send(Text) | follow(Text) | unfollow(Text?) | counters | help
+
+pub data Mistake { advice: Text }
+
+table Command | usage: Str           | purpose: Str {
+  follow      | ":follow PARCEL"     | "show every line that names the parcel"
+  unfollow    | ":unfollow [PARCEL]" | "stop following it, or all of them"
+  counters    | ":counters"          | "list every counter"
+  help        | ":help"              | "list these commands"
+}
+
+// A command's first letter will do for its name.
+pub fn parse(line: Str) -> Request {
+  rest = line.strip_prefix(":") else return :send(line)
+  if rest.starts_with(":") { return :send(rest) }
+
+  words = rest.words().list()
+  name = words.first() else "help"
+  command = Command.all.first_where(each => each.name == name or each.name[..1] == name)
+    else fail Mistake { advice: "there's no command :{name}. Try :help" }
+  operands = words[min(words.size, 1)..]
+  match (command, operands) {
+    (:follow, [parcel]) => :follow(parcel)
+    (:unfollow, [parcel]) => :unfollow(parcel)
+    (:unfollow, []) => :unfollow(none)
+    (:counters, []) => :counters
+    (:help, []) => :help
+    else => fail Mistake { advice: "usage: {command.usage}" }
+  }
+}
+
+pub fn help() -> List<Text> {
+  Command.all.map(command => help_line(command.usage, command.purpose)) + [
+    help_line("::TEXT", "send :TEXT to the service"),
+    help_line("Ctrl-C", "interrupt the service"),
+  ]
+}
+
+fn help_line(usage: Str, purpose: Str) -> Text { "{usage.pad_end(20)}{purpose}" }
+
+expect parse(" status :all ") == :send(" status :all ")
+expect parse("::follow") == :send(":follow")
+expect parse(":follow  PK7 ") == :follow("PK7")
+expect parse(":u") == :unfollow(none)
+expect parse(":") == :help
+expect parse(":follow") fails Mistake { advice: "usage: :follow PARCEL" }
+expect parse(":é") fails Mistake { advice: "there's no command :é. Try :help" }
