@@ -1,10 +1,11 @@
 // A typed line that begins with a colon is for the relay, and any other is for the service.
 
-pub type Request = send(Text) | follow(Text) | unfollow(Text?) | counters | help
+pub type Request = send(Text) | open(Int) | follow(Text) | unfollow(Text?) | counters | help
 
 pub data Mistake { advice: Text }
 
 table Command | usage: Str           | purpose: Str {
+  open        | ":open NUMBER"       | "read the latest lines that a counter has folded"
   follow      | ":follow PARCEL"     | "show every line that names the parcel"
   unfollow    | ":unfollow [PARCEL]" | "stop following it, or all of them"
   counters    | ":counters"          | "list every counter"
@@ -22,6 +23,7 @@ pub fn parse(line: Str) -> Request {
     else fail Mistake { advice: "there's no command :{name}. Try :help" }
   operands = words[min(words.size, 1)..]
   match (command, operands) {
+    (:open, [word]) if word.trim_prefix("#").to_int() is some(number) => :open(number)
     (:follow, [parcel]) => :follow(parcel)
     (:unfollow, [parcel]) => :unfollow(parcel)
     (:unfollow, []) => :unfollow(none)
@@ -43,6 +45,8 @@ fn help_line(usage: Str, purpose: Str) -> Text { "{usage.pad_end(20)}{purpose}" 
 expect parse(" status :all ") == :send(" status :all ")
 expect parse("::follow") == :send(":follow")
 expect parse(":follow  PK7 ") == :follow("PK7")
+expect parse(":o #12") == :open(12)
+expect parse(":open x") fails Mistake { advice: "usage: :open NUMBER" }
 expect parse(":u") == :unfollow(none)
 expect parse(":") == :help
 expect parse(":follow") fails Mistake { advice: "usage: :follow PARCEL" }

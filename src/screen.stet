@@ -14,6 +14,7 @@ pub type Screen {
   pub readonly rows: Int,
   display: tui.InPlace,
   height: Int,  // The rows below the last printed line, which are drawn again in each frame.
+  was_resized: Bool = false,
   waiting: List<Row> = [],
   waiting_bytes: Int = 0,
 }
@@ -29,7 +30,8 @@ pub fn Screen.new(size: (Int, Int), palette: colors.ColorSupport) -> Screen {
 }
 
 pub fn Screen.resize(edit self, size: (Int, Int)) {
-  @height += max(size.1 - @rows, 0)
+  @height = min(@height + max(size.1 - @rows, 0), size.1)
+  @was_resized = true
   (@columns, @rows) = size
   @display.resize(size)
 }
@@ -45,6 +47,8 @@ pub fn Screen.has_room(self) -> Bool {
 
 // Returns what to write to the terminal. `unfinished` goes just below the printed lines.
 pub fn Screen.draw(edit self, unfinished: Str, footer: Footer) -> Text {
+  move = if replace(edit @was_resized, false) { @move_to_foot() } else { "" }
+
   // The frame gives up only the rows that printed lines take, or the footer would move up.
   @height = min(max(@height - @waiting.size, footer.rows.size + 1), @rows)
 
@@ -53,7 +57,13 @@ pub fn Screen.draw(edit self, unfinished: Str, footer: Footer) -> Text {
   if top > 0 { frame.put(0, 0, unfinished, tui.Style {}) }
   for at, row in footer.rows { frame.put_row(0, top + at, row) }
   frame.cursor = (footer.cursor_column, @height - 1)
-  @print_above(frame)
+  move + @print_above(frame)
+}
+
+// A terminal rewraps its rows when it's resized, which may leave the frame anywhere. This erases
+// it, scrolls if there isn't room for it, and goes to where it has to begin to reach the last row.
+fn Screen.move_to_foot(edit self) -> Text {
+  @display.restore() + "\r\n".repeat(@height - 1) + "\x1b[{@rows - @height + 1}H"
 }
 
 // Returns what to write to print the last lines and take the footer away.

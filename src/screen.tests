@@ -41,3 +41,17 @@ test "there's no room while many lines or bytes wait to be printed" {
   screen.print(row("x".repeat(256 << 10)))
   expect not screen.has_room()
 }
+
+test "after a resize, the input line is on the last row and no printed line is lost" {
+  var screen = Screen.new((20, 8), :plain), pane = tui.Pane.new(20, 8, 1000)
+  printed = List.filled_by(each(0, 2, 20), n => "{n}")
+  for line in printed { screen.print(row(line)) }
+  _ = pane.push(screen.draw("", footer(1)))
+
+  (columns, rows) = each((3, 8), (20, 5), (30, 12))
+  pane.resize(columns, rows)
+  screen.resize((columns, rows))
+  _ = pane.push(screen.draw("", footer(1)))
+  expect pane.frame(0).text().lines().get(rows - 1) == "> typed".first_bytes(columns)
+  expect history(pane).first_items(printed.size) == printed
+}

@@ -8,6 +8,7 @@ import ./folding { Folder }
 import ./keyboard { SignalKey }
 import ./lines { Piece, Splitter }
 import ./screen { Footer, Screen, row }
+import ./viewer { Viewer }
 
 const max_counter_rows = 8
 const prompt = "> "
@@ -23,6 +24,7 @@ pub type Session {
   screen: Screen,
   editor: tui.Editor = tui.Editor.new([]),
   pub readonly unsent: List<u8> = [],  // What has been typed, and the service has yet to take.
+  viewer: Viewer? = none,
   alarm: Text? = none,
 }
 
@@ -50,6 +52,9 @@ pub fn Session.press(edit self, event: tui.Event, now: MonotonicTime) {
     :key(:enter, _) | :key(:char('j'), :ctrl) => @submit(now)
     :key(:char('d'), :ctrl) if @editor.text().is_empty() => @unsent.push(end_of_input)
     :key(:char('l'), :ctrl) => @screen.resize((@screen.columns, @screen.rows))
+    :key(:escape, _) => @viewer = none
+    :key(:page_up, _) => @page_up()
+    :key(:page_down, _) => @page_down()
     :key(:tab, :plain) => _ = @editor.handle_event(:paste("\t"))
     else => _ = @editor.handle_event(event)
   }
@@ -68,6 +73,7 @@ fn Session.submit(edit self, now: MonotonicTime) {
       @unsent.extend("{text}\r")
       @folder.expect_reply(now)
     }
+    :open(number) => @open(number)
     :follow(parcel) => @folder.follow(parcel)
     :unfollow(some(parcel)) => if not @folder.unfollow(parcel) {
       @note("{parcel} isn't being followed")
@@ -79,6 +85,24 @@ fn Session.submit(edit self, now: MonotonicTime) {
     }
     :help => for help_line in commands.help() { @note(help_line) }
   }
+}
+
+fn Session.open(edit self, number: Int) {
+  if not (1 <= number <= @folder.counters.size) { return @note("there's no counter #{number}") }
+  @viewer = Viewer.open(number, @folder.counters[number - 1], @screen.columns)
+}
+
+fn Session.viewer_height(self) -> Size { max(@screen.rows / 3, 1) }
+
+fn Session.page_up(edit self) {
+  height = @viewer_height()
+  if edit @viewer is some(viewer) { viewer.page_up(height) }
+}
+
+// Going past the last line fetches the ones that have been folded since.
+fn Session.page_down(edit self) {
+  height = @viewer_height()
+  if edit @viewer is some(viewer) and not viewer.page_down(height) { @open(viewer.number) }
 }
 
 fn Session.list_counters(edit self) {
@@ -105,7 +129,11 @@ pub fn Session.press_signal_key(edit self, key: SignalKey, was_signaled: Bool, n
 }
 
 pub fn Session.has_room(self) -> Bool { @screen.has_room() }
-pub fn Session.resize(edit self, size: (Int, Int)) { @screen.resize(size) }
+
+pub fn Session.resize(edit self, size: (Int, Int)) {
+  @screen.resize(size)
+  if edit @viewer is some(viewer) { viewer.resize(size.0) }
+}
 
 // An alarm stays above the input line until it's set to none.
 pub fn Session.set_alarm(edit self, take alarm: Text?) { @alarm = alarm }
@@ -119,7 +147,12 @@ pub fn Session.draw(edit self, now: MonotonicTime) -> Text {
 
 fn Session.footer(self, now: MonotonicTime) -> Footer {
   var rows = dashboard.counter_rows(@folder, @rates, min(@screen.rows / 4, max_counter_rows), now)
-  rows.push(dashboard.status_row(@folder, rows.size, @screen.columns))
+  status = dashboard.status_row(@folder, rows.size, @screen.columns)
+  if @viewer is some(viewer) {
+    rows.append(viewer.draw(@folder.counters[viewer.number - 1], @screen.columns, @viewer_height()))
+  }
+
+  rows.push(status)
   if @alarm is some(alarm) {
     rows.push(dashboard.bar(alarm, @screen.columns, tui.Style { color: :red, reverse: true }))
   }

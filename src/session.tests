@@ -95,3 +95,69 @@ test "the relay answers its own commands, and the service gets none of them" {
   desk.type_keys(keys)
   expect desk.look().contains(answer) and desk.session.unsent.is_empty()
 }
+
+test "an open counter holds still, pages back, catches up and closes" {
+  var desk = Desk.new()
+  desk.flood(1000, 1500)
+  desk.type_keys(":open 1\r")
+  desk.flood(1500, 1600)
+  expect desk.look().contains("#1: last 200 of 491, 100 since")
+  expect desk.look().contains("scan PK1499 at York\n 600 received = 9 shown + 591 folded")
+
+  desk.type_keys("\x1b[5~")
+  expect desk.look().contains("scan PK1494 at York\n 600 received")
+  desk.type_keys("\x1b[5~".repeat(100))
+  expect desk.look().contains("\nscan PK1300 at York\n")
+  desk.type_keys("\x1b[6~".repeat(40))
+  expect desk.look().contains("scan PK1599 at York\n 600 received")
+
+  desk.type_keys("\x1b")
+  expect not desk.look().contains("PK1599") and desk.look().lines().get(15) == ">"
+}
+
+test "an open counter wraps its lines, so that all of each can be read" {
+  var desk = Desk.new()
+  desk.session.receive("{"word ".repeat(30)}end\n".repeat(4), desk.now)
+  desk.type_keys(":o 1\r")
+  expect desk.look().contains("word end\n 4 received")
+}
+
+table Keys | text: Str {
+  open     | ":open 1\r"
+  open_bad | ":open -9223372036854775808\r"
+  follow   | ":follow PK1\r"
+  help     | ":help\r"
+  up       | "\x1b[5~"
+  down     | "\x1b[6~"
+  escape   | "\x1b"
+  wide     | "荷物"
+}
+
+type Step = keys(Keys) | any_keys(Text) | output(List<u8>) | flood | resize(u8, u8) | wait(u8)
+
+test "the cursor stays on the last row, whatever is typed or printed at any size" (
+  steps: List<Step>,
+) {
+  var desk = Desk.new()
+  for step in steps.first_items(30) {
+    match step {
+      :keys(keys) => desk.type_keys(keys.text)
+      :any_keys(text) => desk.type_keys(text)
+      :output(bytes) => desk.session.receive(bytes, desk.now)
+      :flood => desk.flood(0, 15)
+      :wait(seconds) => desk.now += 1s * Int(seconds)
+      :resize(columns, rows) => {
+        size = (Int(columns) % 40 + 1, Int(rows) % 20 + 1)
+        desk.pane.resize(size.0, size.1)
+        desk.session.resize(size)
+      }
+    }
+
+    _ = desk.look()
+    if desk.pane.frame(0).cursor is some((_, cursor_row)) {
+      expect cursor_row == desk.session.screen.rows - 1
+    } else {
+      expect desk.session.screen.columns <= 4  // There may be no room for it.
+    }
+  }
+}
