@@ -1,6 +1,6 @@
 // A typed line that begins with a colon is for the relay, and any other is for the service.
 
-pub type Request = send(Text) | open(Int) | follow(Text) | unfollow(Text?) | counters | help
+pub type Request = send(Text) | open(Int) | follow(Text) | unfollow(Text?) | counters | quit | help
 
 pub data Mistake { advice: Text }
 
@@ -9,17 +9,17 @@ table Command | usage: Str           | purpose: Str {
   follow      | ":follow PARCEL"     | "show every line that names the parcel"
   unfollow    | ":unfollow [PARCEL]" | "stop following it, or all of them"
   counters    | ":counters"          | "list every counter"
+  quit        | ":quit"              | "stop the service, and leave"
   help        | ":help"              | "list these commands"
 }
 
-// A command's first letter will do for its name.
 pub fn parse(line: Str) -> Request {
   rest = line.strip_prefix(":") else return :send(line)
   if rest.starts_with(":") { return :send(rest) }
 
   words = rest.words().list()
   name = words.first() else "help"
-  command = Command.all.first_where(each => each.name == name or each.name[..1] == name)
+  command = Command.all.first_where(each => each.is_called(name))
     else fail Mistake { advice: "there's no command :{name}. Try :help" }
   operands = words[min(words.size, 1)..]
   match (command, operands) {
@@ -28,9 +28,15 @@ pub fn parse(line: Str) -> Request {
     (:unfollow, [parcel]) => :unfollow(parcel)
     (:unfollow, []) => :unfollow(none)
     (:counters, []) => :counters
+    (:quit, []) => :quit
     (:help, []) => :help
     else => fail Mistake { advice: "usage: {command.usage}" }
   }
+}
+
+// A first letter will do, except for the one command that a slip of the finger mustn't run.
+fn Command.is_called(self, name: Str) -> Bool {
+  name == @name or (name == @name[..1] and self is not :quit)
 }
 
 pub fn help() -> List<Text> {
@@ -51,3 +57,5 @@ expect parse(":u") == :unfollow(none)
 expect parse(":") == :help
 expect parse(":follow") fails Mistake { advice: "usage: :follow PARCEL" }
 expect parse(":é") fails Mistake { advice: "there's no command :é. Try :help" }
+expect parse(":quit") == :quit
+expect parse(":q") fails Mistake { .. }

@@ -45,11 +45,12 @@ fn run(options: Options) -> u8 {
   }
 
   var transcript = Transcript.open(options.log?.path() else default_log(Clock.now()))
-  (exit, _) = terminal.in_place(shutdown_time, screen => {
+  (exit, received) = terminal.in_place(shutdown_time, screen => {
     service = Service.start(options.command.setting(), options.arguments.texts(), screen.size())
     relay.run(service, edit transcript, screen)
   })
 
+  if received is some(signal) { Signals.exit_with_signal(signal) }
   exit.code()
 }
 

@@ -90,3 +90,12 @@ test "the service's terminal follows the size of the real one" {
     )
   })
 }
+
+test ":quit stops the service" {
+  with_relay([:stdout("up\n"), :sleep(1h)], flood => {
+    expect comes_to_show(flood, "1 received")
+    flood.type_text(":quit\r")
+    expect flood.wait_for_exit(1s) == 128 + 15
+    expect screen_of(flood).contains("stopping the service\nflood: 1 received = 1 shown + 0 folded")
+  })
+}

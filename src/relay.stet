@@ -21,6 +21,9 @@ const exit_check_time = 100ms
 // How soon input is offered again to a service that had no room for it.
 const resend_time = 20ms
 
+// How long a stalled terminal can hold up a relay that a signal has told to end.
+const abandoned_write_time = 1s
+
 const needs_sending = tasks.Notify.new()
 const needs_drawing = tasks.Notify.new()
 const progressed = tasks.Notify.new()
@@ -28,7 +31,12 @@ const progressed = tasks.Notify.new()
 // The relay goes through these in order.
 type Stage = running | exited | drained
 
-type State { session: Session, stage: Stage = :running, has_changed: Bool = true }
+type State {
+  session: Session,
+  stage: Stage = :running,
+  has_changed: Bool = true,
+  was_abandoned: Bool = false,  // A signal has come, or the terminal has gone.
+}
 
 shared port Relay = State {
   receive,
@@ -43,22 +51,40 @@ shared port Relay = State {
   is_stale,
   reach,
   has_reached,
+  abandon,
+  is_abandoned,
+  is_quitting,
 }
 
-// Returns how the service ended, once all its output has been logged and drawn.
+// Returns how the service ended, once all its output has been logged and drawn. A cancel, as at a
+// signal, stops the service, and its last words are still logged.
 pub fn run(service: Service, edit transcript: Transcript, screen: terminal.Screen) -> Exit {
   var session = Session.new(screen.size(), terminal.palette(:output), Clock.monotonic())
   session.note("the complete output is in {transcript.name()}")
   with Relay = State { session } {
     tasks.cancel_when(
-      () => tasks.all(() => drain(service, edit transcript), () => supervise(service), paint).1,
-      () => _ = tasks.all(
-        () => read_keys(service),
-        () => send_input(service),
-        () => track_size(service, screen),
-      ),
+      () => tasks.uncanceled(forever, () => run_tasks(service, edit transcript, screen)),
+      abandon_at_cancel,
     )
   }
+}
+
+fn run_tasks(service: Service, edit transcript: Transcript, screen: terminal.Screen) -> Exit {
+  (_, exit, _) = tasks.cancel_when(
+    () => tasks.all(() => drain(service, edit transcript), () => supervise(service), paint),
+    () => _ = tasks.all(
+      () => read_keys(service),
+      () => send_input(service),
+      () => track_size(service, screen),
+    ),
+  )
+
+  exit
+}
+
+fn abandon_at_cancel() {
+  _ = tasks.sleep(forever)
+  Relay.abandon()
 }
 
 fn drain(service: Service, edit transcript: Transcript) {
@@ -82,7 +108,11 @@ fn pass_on(output: [u8], edit transcript: Transcript) {
 }
 
 fn supervise(service: Service) -> Exit {
-  exit = service.wait() else fail NoAnswer {}
+  own_exit = tasks.cancel_when(
+    () => service.wait(),
+    () => _ = progressed.wait_until(() => Relay.is_quitting()),
+  )
+  exit = own_exit else service.stop()
   Relay.reach(:exited)
   exit
 }
@@ -93,7 +123,8 @@ fn read_keys(service: Service) {
     inputs = match tasks.limit_waits(keyboard.timeout(), () => Stdin.read(4096)) {
       :ok(bytes) => keyboard.push(bytes)
       :timed_out => keyboard.flush()
-      :canceled | :closed | :failed(_) | :malformed => return
+      :canceled => return
+      :closed | :failed(_) | :malformed => return Relay.abandon()
     }
 
     for input in inputs {
@@ -120,14 +151,34 @@ fn track_size(service: Service, screen: terminal.Screen) {
   }
 }
 
+// Frames are still made after the terminal is lost, so that the service is never left waiting for
+// it.
 fn paint() {
+  var has_terminal = true
   while not Relay.has_reached(:drained) {
-    io.write_stdout(Relay.draw(Clock.monotonic()))
+    frame = Relay.draw(Clock.monotonic())
+    if has_terminal { has_terminal = write_to_terminal(frame) }
+    if not has_terminal { Relay.abandon() }
     _ = tasks.sleep(frame_time)
     _ = needs_drawing.wait_until(idle_frame_time, () => Relay.is_stale())
   }
 
-  io.write_stdout(Relay.close(Clock.monotonic()))
+  if has_terminal { _ = write_to_terminal(Relay.close(Clock.monotonic())) }
+}
+
+// Waits for as long as the terminal takes, unless the relay has been abandoned.
+fn write_to_terminal(text: Str) -> Bool {
+  tasks.cancel_when(
+    () => io.write_stdout(text),
+    () => {
+      _ = progressed.wait_until(() => Relay.is_abandoned())
+      _ = tasks.sleep(abandoned_write_time)
+    },
+  ) catch _ {
+    return false
+  }
+
+  true
 }
 
 fn State.receive(edit self, output: [u8], now: MonotonicTime) {
@@ -137,6 +188,7 @@ fn State.receive(edit self, output: [u8], now: MonotonicTime) {
 
 fn State.press(edit self, event: tui.Event, now: MonotonicTime) {
   @session.press(event, now)
+  progressed.wake_all()
   needs_sending.wake_all()
   @redraw()
 }
@@ -171,6 +223,16 @@ fn State.reach(edit self, stage: Stage) {
   progressed.wake_all()
   @redraw()
 }
+
+fn State.abandon(edit self) {
+  if replace(edit @was_abandoned, true) { return }
+  @session.quit()
+  progressed.wake_all()
+  @redraw()
+}
+
+fn State.is_abandoned(self) -> Bool { @was_abandoned }
+fn State.is_quitting(self) -> Bool { @session.is_quitting }
 
 fn State.redraw(edit self) {
   @has_changed = true

@@ -98,6 +98,16 @@ pub fn Service.wait(self) -> Exit? {
   }
 }
 
+const time_to_stop = 5s
+
+// Asks the service to stop, and kills it if it hasn't in time. The task mustn't be canceled.
+pub fn Service.stop(self) -> Exit {
+  _ = Exec.signal(@child, :term, true)
+  if tasks.limit_waits(time_to_stop, () => @wait()) is some(exit) { return exit }
+  _ = Exec.signal(@child, :kill, true)
+  @wait() else panic("nothing cancels this wait")
+}
+
 // The code that a shell would report.
 pub fn Exit.code(self) -> u8 {
   match self {

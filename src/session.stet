@@ -24,6 +24,7 @@ pub type Session {
   screen: Screen,
   editor: tui.Editor = tui.Editor.new([]),
   pub readonly unsent: List<u8> = [],  // What has been typed, and the service has yet to take.
+  pub readonly is_quitting: Bool = false,
   viewer: Viewer? = none,
   alarm: Text? = none,
 }
@@ -83,8 +84,13 @@ fn Session.submit(edit self, now: MonotonicTime) {
       if @folder.counters.is_empty() { @note("nothing has been folded yet") }
       @list_counters()
     }
+    :quit => @quit()
     :help => for help_line in commands.help() { @note(help_line) }
   }
+}
+
+pub fn Session.quit(edit self) {
+  if not replace(edit @is_quitting, true) { @note("stopping the service") }
 }
 
 fn Session.open(edit self, number: Int) {

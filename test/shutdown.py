@@ -1,0 +1,69 @@
+#!/usr/bin/env python3
+"""However the relay ends, the service ends too, and its last words are in the log."""
+import os, signal, termios, time
+from harness import Relay, python, wait_for
+
+# Every line has a label of its own, so the terminal has to take them all.
+SERVICE = """
+import signal
+stops = []
+signal.signal(signal.SIGTERM, lambda *_: stops.append(1))
+open("ready", "w").close()
+n = 0
+while not stops:
+    print(str(n).translate(dict(zip(range(48, 58), range(97, 107)))) + "= x")
+    n += 1
+print("total", n)
+"""
+
+
+def expect_whole_log(relay):
+    *lines, last = relay.log().splitlines()
+    assert last == b"total %d" % len(lines), last
+
+
+def start():
+    relay = Relay(python(SERVICE))
+    relay.expect("= x")
+    return relay
+
+
+with start() as relay:
+    relay.type(b":quit\r")
+    assert relay.finish() == 0
+    expect_whole_log(relay)
+    assert termios.tcgetattr(relay.terminal)[3] & termios.ICANON, "the terminal is left raw"
+
+with start() as relay:
+    os.kill(relay.pid, signal.SIGTERM)
+    assert relay.finish() == -signal.SIGTERM
+    expect_whole_log(relay)
+    assert relay.totals()[0] == len(relay.log().splitlines())
+
+with start() as relay:
+    time.sleep(1)  # The terminal stalls.
+    os.kill(relay.pid, signal.SIGTERM)
+    wait_for(lambda: b"total" in relay.log(), "the last words")
+    assert relay.finish() == -signal.SIGTERM
+    expect_whole_log(relay)
+
+with start() as relay:
+    relay.hang_up()
+    assert relay.wait() == -signal.SIGHUP
+    expect_whole_log(relay)
+
+with Relay(["sh", "-c", "trap '' TERM; echo stubborn; sleep 100"]) as relay:
+    relay.expect("stubborn")
+    relay.type(b":quit\r")
+    assert relay.finish() == 128 + signal.SIGKILL
+
+# A process that's left behind with the terminal open doesn't keep the relay waiting.
+with Relay(["sh", "-c", "trap '' HUP; sleep 200 & seq 5000; exit 7"]) as relay:
+    assert relay.finish() == 7
+    assert relay.totals()[0] == 5000
+
+# What's printed just before an exit isn't lost.
+for _ in range(50):
+    with Relay(["seq", "3000"]) as relay:
+        assert relay.finish() == 0
+        assert relay.log().split() == [b"%d" % n for n in range(1, 3001)]
