@@ -51,6 +51,10 @@ fn run(options: Options) -> u8 {
   })
 
   if received is some(signal) { Signals.exit_with_signal(signal) }
+  if transcript.failure is some(why) {
+    return io.report(relay_failed, "flood: the log is incomplete: {system.unquoted_line(why)}")
+  }
+
   exit.code()
 }
 

@@ -2,7 +2,9 @@
 import exec { Script, ScriptStep }
 import tasks
 import extra/tui
-import server/scenarios { HostProcess, becomes_true, read_file, run_command, start_command }
+import server/scenarios {
+  HostProcess, becomes_true, main_host, read_file, run_command, start_command,
+}
 
 with scenarios
 
@@ -97,5 +99,43 @@ test ":quit stops the service" {
     flood.type_text(":quit\r")
     expect flood.wait_for_exit(1s) == 128 + 15
     expect screen_of(flood).contains("stopping the service\nflood: 1 received = 1 shown + 0 folded")
+  })
+}
+
+// Lets the relay log one line, and then fills the disk before the service prints another.
+fn with_full_disk(scene: fn(HostProcess)) {
+  with_relay([:stdout("one\n"), :sleep(2s), :stdout("two\n"), :sleep(1m)], flood => {
+    expect comes_to_show(flood, "1 received")
+    main_host().edit_disk(disk => disk.free_bytes = 2)
+    _ = tasks.sleep(10s)
+    expect screen_of(flood).contains("Output is held") and screen_of(flood).contains("1 received")
+    scene(flood)
+  })
+}
+
+test "a full disk holds the output until there's room, and loses none" {
+  with_full_disk(flood => {
+    main_host().edit_disk(disk => disk.free_bytes = 1000)
+    expect becomes_true(2s, () => screen_of(flood).contains("one\ntwo\n"))
+    expect not screen_of(flood).contains("Output is held")
+    expect flood.wait_for_exit(2m) == 3
+    expect read_file("log") == "one\ntwo\n"
+  })
+}
+
+test "quitting with a full disk says that the log is incomplete" {
+  with_full_disk(flood => {
+    flood.type_text(":quit\r")
+    expect flood.wait_for_exit(2s) == 125
+    expect flood.terminal_output().contains("flood: the log is incomplete")
+  })
+}
+
+test "a second relay is refused the first one's log" {
+  with_relay([:stdout("one\n"), :sleep(1m)], first => {
+    expect comes_to_show(first, "1 received")
+    expect start_command("--log log tracker", has_terminal: true).wait_for_exit(1s) == 125
+    expect first.wait_for_exit(2m) == 3
+    expect read_file("log") == "one\n"
   })
 }

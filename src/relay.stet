@@ -24,6 +24,8 @@ const resend_time = 20ms
 // How long a stalled terminal can hold up a relay that a signal has told to end.
 const abandoned_write_time = 1s
 
+const log_retry_time = 1s
+
 const needs_sending = tasks.Notify.new()
 const needs_drawing = tasks.Notify.new()
 const progressed = tasks.Notify.new()
@@ -45,6 +47,7 @@ shared port Relay = State {
   unsent,
   mark_sent,
   resize,
+  set_alarm,
   draw,
   close,
   has_room,
@@ -56,8 +59,8 @@ shared port Relay = State {
   is_quitting,
 }
 
-// Returns how the service ended, once all its output has been logged and drawn. A cancel, as at a
-// signal, stops the service, and its last words are still logged.
+// Returns once the service has ended, and all its output has been logged and drawn. A cancel, as at
+// a signal, stops the service, and its last words are still logged.
 pub fn run(service: Service, edit transcript: Transcript, screen: terminal.Screen) -> Exit {
   var session = Session.new(screen.size(), terminal.palette(:output), Clock.monotonic())
   session.note("the complete output is in {transcript.name()}")
@@ -88,23 +91,46 @@ fn abandon_at_cancel() {
 }
 
 fn drain(service: Service, edit transcript: Transcript) {
-  while not Relay.has_reached(:exited) {
-    _ = progressed.wait_until(() => Relay.has_room() or Relay.has_reached(:exited))
-    output = service.read(exit_check_time) else break
-    pass_on(output, edit transcript)
+  loop {
+    (output, is_last) = next_output(service)
+
+    // Once the log has been given up, the rest is still read, so that the service can finish
+    // stopping.
+    if transcript.failure is none and not output.is_empty() { pass_on(output, edit transcript) }
+    if is_last { break }
     _ = tasks.yield_now()
   }
 
-  _ = progressed.wait_until(() => Relay.has_reached(:exited))
-  pass_on(service.read_leftovers(), edit transcript)
-  transcript.sync()
+  transcript.sync() catch e { transcript.give_up("{e}") }
   Relay.reach(:drained)
 }
 
+// Waits until the screen has room, and returns some output and whether it's the last.
+fn next_output(service: Service) -> (List<u8>, Bool) {
+  _ = progressed.wait_until(() => Relay.has_room() or Relay.has_reached(:exited))
+  if not Relay.has_reached(:exited) and service.read(exit_check_time) is some(output) {
+    return (output, false)
+  }
+
+  _ = progressed.wait_until(() => Relay.has_reached(:exited))
+  (service.read_leftovers(), true)
+}
+
+// Logs the output, and then gives it to the session. While the log can't be written the service is
+// kept waiting, so that nothing is lost. The log is only given up if the relay is told to quit.
 fn pass_on(output: [u8], edit transcript: Transcript) {
-  if output.is_empty() { return }
-  transcript.add(output)
-  Relay.receive(output, Clock.monotonic())
+  loop {
+    transcript.add(output) catch e {
+      Relay.set_alarm("Output is held until the log can be written, or :quit. {e}")
+      if Relay.is_quitting() { return transcript.give_up("{e}") }
+      _ = progressed.wait_until(log_retry_time, () => Relay.is_quitting())
+      continue
+    }
+
+    Relay.set_alarm(none)
+    Relay.receive(output, Clock.monotonic())
+    return
+  }
 }
 
 fn supervise(service: Service) -> Exit {
@@ -204,6 +230,11 @@ fn State.mark_sent(edit self, size: Size) { @session.mark_sent(size) }
 
 fn State.resize(edit self, size: (Int, Int)) {
   @session.resize(size)
+  @redraw()
+}
+
+fn State.set_alarm(edit self, take alarm: Text?) {
+  @session.set_alarm(alarm)
   @redraw()
 }
 

@@ -3,7 +3,11 @@
 import cores
 import io
 
-pub type Transcript { file: io.File, end: Size }
+pub type Transcript {
+  file: io.File,
+  end: Size,
+  pub readonly failure: Text? = none,  // Why the log is incomplete, if it is.
+}
 
 // Adds to the file if it's already there. Fails as busy if another relay is writing it.
 pub fn Transcript.open(path: Path) -> Transcript {
@@ -26,3 +30,7 @@ pub fn Transcript.add(edit self, bytes: [u8]) {
 }
 
 pub fn Transcript.sync(self) { @file.sync() }
+
+pub fn Transcript.give_up(edit self, why: Str) {
+  if @failure is none { @failure = why }
+}
