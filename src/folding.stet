@@ -47,12 +47,59 @@ pub fn Folder.folded(self) -> Int {
 // A line that's too long to be held whole is never folded, since any part of it might name a
 // parcel.
 pub fn Folder.receive(edit self, piece: Piece, now: MonotonicTime) {
+  claim @received == old @received + if piece is :more_of_long_line(_) { 0 } else { 1 }
+  claim @followed == old @followed
+
+  // A line goes to the screen or to a counter, and never to both.
+  claim if piece is :whole(line) {
+    was_shown(old self, self, line) or was_folded(old self, self, line)
+  }
+
+  claim if piece is :start_of_long_line(text) { was_shown(old self, self, text) }
+
+  // A line that names a followed parcel is shown, in capitals or not.
+  claim if piece is :whole(line) {
+    every parcel in old @followed {
+      if line.lower_ascii().contains(parcel.lower_ascii()) { was_shown(old self, self, line) }
+    }
+  }
+
+  // A line that fits no template is shown.
+  claim if piece is :whole(line) and is_unfamiliar(old self, words.split(line)) {
+    was_shown(old self, self, line)
+  }
+
+  // However lines are matched, no template comes into being unseen.
+  claim if piece is :whole(line) and template_count(self) > template_count(old self) {
+    was_shown(old self, self, line)
+  }
+
   match piece {
     :whole(line) => @receive_line(line, now)
     :start_of_long_line(text) => @show(text, :rare)
     :more_of_long_line(text) => @unprinted.push(ShownLine { text, reason: :rare })
   }
 }
+
+spec fn was_shown(before: Folder, after: Folder, line: Str) -> Bool {
+  after.shown == before.shown + 1
+    and after.unprinted.size == before.unprinted.size + 1
+    and after.unprinted[..before.unprinted.size] == before.unprinted
+    and after.unprinted[before.unprinted.size].text == line
+}
+
+spec fn was_folded(before: Folder, after: Folder, line: Str) -> Bool {
+  after.shown == before.shown
+    and after.unprinted == before.unprinted
+    and (any counter in after.counters { counter.latest.last() is some(last) and last == line })
+}
+
+spec fn is_unfamiliar(folder: Folder, line: [Word]) -> Bool {
+  (every counter in folder.counters { counter.template.agreement(line) is none })
+    and (every template in folder.candidates { template.agreement(line) is none })
+}
+
+spec fn template_count(folder: Folder) -> Int { folder.counters.size + folder.candidates.size }
 
 fn Folder.receive_line(edit self, line: Str, now: MonotonicTime) {
   if @names_followed_parcel(line) { return @show(line, :followed) }
@@ -70,6 +117,8 @@ fn Folder.names_followed_parcel(self, line: Str) -> Bool {
 // Learns from the line, and gives its template a counter if this is the first line to be folded.
 // Nothing is learned from a reply, so that a table that the engineer asked for is shown whole.
 fn Folder.classify(edit self, line: [Word], now: MonotonicTime) -> Verdict {
+  claim if is_unfamiliar(old self, line) { result is :show(:new_template) }
+
   is_reply = now < @replies_until
   if closest(@counters.size, at => @counters[at].template.agreement(line)) is some(at) {
     is_routine = @counters[at].template.is_routine(line, now)
@@ -91,6 +140,8 @@ fn Folder.classify(edit self, line: [Word], now: MonotonicTime) -> Verdict {
 
 // Returns the position with the most agreement, and the earliest of those that tie.
 fn closest(count: Size, agreement: fn(Size) -> Int?) -> Size? {
+  claim if result is some(at) { at < count and agreement(at) is not none }
+
   var best: Size? = none, best_score = -1
   for at in 0..count {
     if agreement(at) is some(score) and score > best_score { (best, best_score) = (at, score) }

@@ -91,6 +91,9 @@ fn abandon_at_cancel() {
 }
 
 fn drain(service: Service, edit transcript: Transcript) {
+  // Nothing is shown or folded until it's in the log.
+  claim before Relay.receive(output, _) { last Transcript.add(_, output) returned _ }
+
   loop {
     (output, is_last) = next_output(service)
 

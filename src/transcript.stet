@@ -21,6 +21,9 @@ pub fn Transcript.name(self) -> Str { @file.name }
 
 // After a failure, the same bytes can be added again, and they replace any part that was written.
 pub fn Transcript.add(edit self, bytes: [u8]) {
+  claim if succeeds { io.File.write_at(_, old @end, bytes) returned _ }
+  claim @end == old @end + if succeeds { bytes.size } else { 0 }
+
   file = @file
   end = @end
 
