@@ -7,12 +7,13 @@ import ./words { Word }
 pub const sightings_to_be_common = 3
 pub const quiet_time = 10s
 
-// A place varies freely once it has held more different values than these.
+// A place varies freely once it has held more different values than these. A time does as soon as
+// it changes.
 const max_usual_numbers = 8
 const max_usual_words = 16
 
-// A place that has held more words than this is written as *.
-const max_listed_words = 3
+// A place with more common values than this is written as *.
+const max_listed_values = 3
 
 pub type Template { slots: List<Slot>, streak: Streak }
 
@@ -27,7 +28,7 @@ type Slot {
 }
 
 type Values = usual(List<Value>) | anything
-type Value { text: Text, streak: Streak }
+type Value { text: Text, streak: Streak, was_common: Bool = false }
 
 // A run of sightings with no quiet time between them.
 type Streak { count: Int, last: MonotonicTime }
@@ -89,15 +90,13 @@ pub fn Template.pattern(self) -> Text {
   pattern
 }
 
+// Rare values are left out, since their lines were shown and aren't in the counter.
 fn Slot.pattern(self) -> Text {
   if not @has_varied { return @first }
-  if @numbers is :usual([])
-      and @plain_words is :usual(values)
-      and 2 <= values.size <= max_listed_words {
-    return "\{{values.map(value => value.text).join("|")}}"
-  }
-
-  "*"
+  (:usual(numbers), :usual(plain_words)) = (@numbers, @plain_words) else return "*"
+  listed = (numbers + plain_words).filter(value => value.was_common).map(value => value.text)
+  if listed.is_empty() or listed.size > max_listed_values { return "*" }
+  if listed is [only] { only } else { "\{{listed.join("|")}}" }
 }
 
 fn Slot.is_common(self, word: Word, now: MonotonicTime) -> Bool {
@@ -111,7 +110,7 @@ fn Slot.is_common(self, word: Word, now: MonotonicTime) -> Bool {
 fn Slot.learn(edit self, word: Word, now: MonotonicTime) {
   if word.text != @first { @has_varied = true }
   if word.kind is :number {
-    @numbers.learn(word.text, now, max_usual_numbers)
+    @numbers.learn(word.text, now, if word.is_time() { 1 } else { max_usual_numbers })
   } else {
     // Otherwise a day's worth of rare statuses would add up to a place where anything goes. Numbers
     // do add up, since a clock or a serial number may change slowly.
@@ -128,7 +127,9 @@ fn Values.is_common(self, text: Str, now: MonotonicTime) -> Bool {
 fn Values.learn(edit self, text: Str, now: MonotonicTime, max_values: Size) {
   if edit self is :usual(values) {
     if values.find_where(value => value.text == text) is some(at) {
-      values[at].streak.extend(now)
+      edit value = values[at]
+      value.streak.extend(now)
+      if value.streak.is_common(now) { value.was_common = true }
     } else if values.size < max_values {
       values.push(Value { text, streak: Streak.new(now) })
     } else {

@@ -19,10 +19,12 @@ fn Template.knows(self, line: Str, after: Duration = 0s) -> Bool {
 
 fn name(n: Int) -> Text { "x".repeat(n + 1) }
 
-test "a pattern has a mark for each word that varied, and keeps the others" {
-  expect learned(["v2 scan id=PK1 at York", "v2 scan id=PK2 at Leeds"]).pattern()
-    == `v2 scan id=* at {York|Leeds}`
-  expect learned(List.filled_by(4, n => "login by {name(n)}")).pattern() == "login by *"
+test "a pattern has a mark for each word that varied, and leaves out rare values" {
+  scans =
+    List.filled_by(12, n => "v2 scan id=PK{n} at {if n % 2 == 0 { "York" } else { "Leeds" }} ok")
+  expect learned(scans + ["v2 scan id=PK1 at York LOST"]).pattern()
+    == `v2 scan id=* at {York|Leeds} ok`
+  expect learned(List.filled_by(12, n => "login by {name(n % 4)}")).pattern() == "login by *"
   expect learned([" "]).pattern() == "(a blank line)"
 }
 
@@ -76,4 +78,9 @@ test "rare words never become routine, however many there are in a day" {
   }
 
   expect template.knows("status ok", after: 1h)
+}
+
+test "a time varies freely as soon as it changes" {
+  template = learned(["[12:00:01] tick", "[12:00:01] tick", "[12:00:02] tick"])
+  expect template.knows("[12:00:03] tick") and template.pattern() == "* tick"
 }

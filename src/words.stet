@@ -21,6 +21,13 @@ pub fn split(line: Str) -> List<Word> {
   }
 }
 
+// Whether the word has a time of day in it, such as 12:30:05.
+pub fn Word.is_time(self) -> Bool {
+  any at in 1..@text.size - 4 {
+    @text[at] == ':' and @text[at + 3] == ':' and @text[at - 1].is_digit()
+  }
+}
+
 const blanks = ascii_set(" \t")
 const digits = ascii_set("0123456789")
 
