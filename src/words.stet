@@ -7,8 +7,8 @@ pub type Kind =
 
 pub data Word { text: Str, kind: Kind, follows_space: Bool }
 
-// Besides spaces, = ends a word, and so do : and , unless they follow a digit. So the values in
-// `depot=York` and `{"depot":"York"}` are words of their own, but `12:30:05` stays whole.
+// Besides spaces, any of = ; | : , ends a word, so each value in `depot=York`, `{"depot":"York"}`
+// or `PK1,York` is a word of its own. But `12:30:05` and `1,200` stay whole.
 pub fn split(line: Str) -> List<Word> {
   var words = List<Word>(), at = 0
   loop {
@@ -35,8 +35,8 @@ fn word_end(line: Str, start: Size) -> Int {
   for at in start..line.size {
     match line[at] {
       ' ' | '\t' => return at
-      '=' => return at + 1
-      ':' | ',' if at == start or not line[at - 1].is_digit() => return at + 1
+      '=' | ';' | '|' => return at + 1
+      ':' | ',' if not is_between_digits(line, at) => return at + 1
       else => {}
     }
   }
@@ -44,7 +44,10 @@ fn word_end(line: Str, start: Size) -> Int {
   line.size
 }
 
-// A word such as `5,depot=` has a value in it, so it isn't a label.
+fn is_between_digits(line: Str, at: Size) -> Bool {
+  line.get(at - 1) is some('0'..='9') and line.get(at + 1) is some('0'..='9')
+}
+
 fn kind_of(text: Str) -> Kind {
   if text.find_in(digits) is not none {
     :number
@@ -59,6 +62,7 @@ expect split("  12:30:05 scan\tdepot=York ").map(word => (word.text, word.kind))
   == [("12:30:05", :number), ("scan", :plain), ("depot=", :label), ("York", :plain)]
 
 expect split(`{"at":"York","kg":2}`).map(word => word.text) == [`{"at":`, `"York",`, `"kg":`, "2}"]
+expect split("PK1,York|1,200;ok").map(word => word.text) == ["PK1,", "York|", "1,200;", "ok"]
 
 test "the words hold everything but the spaces" (line: Text) {
   expect split(line).map(word => word.text).join("") == line.replace(" ", "").replace("\t", "")
