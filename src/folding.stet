@@ -7,9 +7,10 @@ import ./words { Word }
 // How many of its latest lines a counter keeps. The log has all of them.
 pub const lines_kept = 200
 
-// How many templates without a counter are remembered. Forgetting one only means that its next line
-// is shown as new.
+// How many templates without a counter are remembered, and how many words in all. Forgetting one
+// only means that its next line is shown as new.
 const max_candidates = 1000
+const max_candidate_words = 100_000
 
 // What the service prints this soon after a command is probably the reply.
 const reply_time = 1s
@@ -151,7 +152,8 @@ fn closest(count: Size, agreement: fn(Size) -> Int?) -> Size? {
 }
 
 fn remember(edit candidates: List<Template>, take template: Template) {
-  if candidates.size >= max_candidates
+  while (candidates.size >= max_candidates
+        or candidates.sum(each => each.size()) > max_candidate_words)
       and candidates.find_min_by(each => each.last_seen()) is some(stalest) {
     _ = candidates.remove(stalest)
   }

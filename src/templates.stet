@@ -76,6 +76,7 @@ pub fn Template.learn(edit self, line: [Word], now: MonotonicTime) {
   for at, word in line { @slots[at].learn(word, now) }
 }
 
+pub fn Template.size(self) -> Size { @slots.size }
 pub fn Template.last_seen(self) -> MonotonicTime { @streak.last }
 
 // The template as a person reads it, such as `scan * at {York|Leeds}`.
