@@ -111,12 +111,8 @@ fn drain(service: Service, edit transcript: Transcript) {
 // Waits until the screen has room, and returns some output and whether it's the last.
 fn next_output(service: Service) -> (List<u8>, Bool) {
   _ = progressed.wait_until(() => Relay.has_room() or Relay.has_reached(:exited))
-  if not Relay.has_reached(:exited) and service.read(exit_check_time) is some(output) {
-    return (output, false)
-  }
-
-  _ = progressed.wait_until(() => Relay.has_reached(:exited))
-  (service.read_leftovers(), true)
+  if Relay.has_reached(:exited) { return (service.read_leftovers(), true) }
+  (service.read(exit_check_time), false)
 }
 
 // Logs the output, and then gives it to the session. While the log can't be written the service is

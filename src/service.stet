@@ -44,13 +44,15 @@ pub fn Service.start(program: Setting, arguments: [Text], size: (Int, Int)) -> S
 // A small read keeps the work between two looks at the keyboard short.
 const read_size = 4096
 
-// Returns what arrives within `wait`, which may be nothing, or none at the end of the output.
-pub fn Service.read(self, wait: Duration) -> List<u8>? {
+// Returns what arrives within `wait`, which may be nothing.
+pub fn Service.read(self, wait: Duration) -> List<u8> {
   var bytes = List<u8>()
-  match tasks.limit_waits(wait, () => Net.read(@terminal, edit bytes, read_size)) {
-    :ok(_) | :timed_out | :canceled => bytes
-    :closed | :malformed => none
+  if tasks.limit_waits(wait, () => Net.read(@terminal, edit bytes, read_size)) is :closed
+      | :malformed {
+    _ = tasks.sleep(wait)  // Nobody has the terminal open, but the service may open it again.
   }
+
+  bytes
 }
 
 // This is far more than a pseudo-terminal holds.

@@ -64,3 +64,12 @@ with Relay(["sh", "-mc", "trap : INT; sh -c 'echo started; exec sleep 100'; echo
     relay.expect("started")
     relay.type(b"\x03")
     assert relay.finish() == 0 and relay.log().endswith(b"job 130\n"), relay.log()
+
+# Opening a counter of the longest lines doesn't hold up the key.
+with Relay(python("import time\nfor _ in range(210): print('wörd ' * 10000)\nopen('ready', 'w')\ntime.sleep(100)")) as relay:
+    relay.read_until(lambda: os.path.exists("ready"), "the lines")
+    pressed = time.monotonic()
+    relay.type(b":open 1\r\x03")
+    relay.read_until(lambda: b"KeyboardInterrupt" in relay.log()[-100:], "the signal")
+    print(f"a large counter: {(time.monotonic() - pressed) * 1000:.1f} ms")
+    assert time.monotonic() - pressed < 1

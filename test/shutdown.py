@@ -67,3 +67,8 @@ for _ in range(50):
     with Relay(["seq", "3000"]) as relay:
         assert relay.finish() == 0
         assert relay.log().split() == [b"%d" % n for n in range(1, 3001)]
+
+# A service that closes its terminal and opens it again is still read.
+with Relay(["sh", "-c", "exec < /dev/null > /dev/null 2>&1; sleep 0.5; seq 100000 > /dev/tty"]) as relay:
+    assert relay.finish() == 0
+    assert relay.totals()[0] == 100000
