@@ -1,5 +1,15 @@
 # Notes
 
+## Open questions
+
+- **Should a full disk stop the service or cost the log?** The spec wants the complete output, so the
+  service is kept waiting, under a red warning, and the write is tried again each second. Only
+  `:quit` or a signal gives the log up.
+- **Should opening a counter or following a parcel reach back through the whole log?** Today a counter
+  shows its last 200 lines, and following starts from the command. The rest is in the log.
+- **Does the service ask for passwords?** Its terminal's echo is always off, so that typing doesn't mix
+  with the flood. So the relay can't tell such a prompt, and shows what's typed. It doesn't log it.
+
 ## Rules that must always hold
 
 1. The lines that I was shown plus the lines in the counters equal the lines that the service printed.
@@ -8,3 +18,28 @@
 4. Ctrl-C reaches the service promptly, however much it prints and however slow my terminal is.
 5. The log has every byte that the service printed, in order, and nothing is folded until it's there.
 6. What I type stays in one place, and nothing that the service prints can disturb it.
+
+## Other rules
+
+Folding:
+- A line fits a template if it has as many words, the same `label=` words, and the same word in at least half of the places. A place where both have a digit isn't compared.
+- Something is common once it has been seen three times with no gap of over 10 s, and until there is one.
+- A line is folded only if its template is common, and so is each of its words in its place.
+- Any value is common in a place that varies freely: one that has held 2 times of day, 9 words with digits, or 17 other words that were all seen within 10 s.
+- For 1 s after a line or Ctrl-C is sent, nothing new becomes common, so that the reply is shown whole.
+- A line names a parcel if it has that text anywhere, ignoring ASCII case. Several can be followed at once.
+- A counter keeps its number and is never dropped. Of the templates with no counter, the stalest are forgotten beyond 1,000, or 100,000 words.
+
+Lines and the screen:
+- A line ends at a line feed, or at the end of the output. Until then it's drawn below the printed lines, and isn't counted.
+- A line of over 64 KiB is never folded. It's shown in parts, and counts once.
+- The service gets `TERM=dumb`. Its colors and control characters are kept in the log and left off the screen, where a carriage return is a space.
+- A new template's line is bold, and a followed parcel's is yellow. Typed lines and the relay's notes aren't counted or logged.
+- Up to 8 counters are drawn, in a quarter of the screen, with active and large ones first.
+- If the terminal can't keep up with the lines to be shown, the service waits. None is dropped, unless the terminal closes, or stalls for 1 s after a signal.
+
+Input and ending:
+- A typed line of over 4,095 bytes is refused, since the service's terminal would cut it short.
+- Ctrl-C signals the service's foreground job, and drops input that the relay hasn't sent yet. A service that has turned signal keys off gets the key itself. Ctrl-Z does nothing.
+- `:quit`, a signal or a closed terminal sends the service SIGTERM, and SIGKILL 5 s later. What's left of its process group is killed when the relay ends.
+- An existing log is added to, and one that another relay is writing is refused. The log is synced when the relay ends, so a power cut may lose its latest part.
