@@ -58,8 +58,9 @@ with Relay(["sh", "-c", "trap '' TERM; echo stubborn; sleep 100"]) as relay:
     assert relay.finish() == 128 + signal.SIGKILL
 
 # A process that's left behind with the terminal open doesn't keep the relay waiting.
-with Relay(["sh", "-c", "trap '' HUP; sleep 200 & seq 5000; exit 7"]) as relay:
+with Relay(["sh", "-c", "trap '' HUP; sleep 200 & echo $! > left; seq 5000; exit 7"]) as relay:
     assert relay.finish() == 7
+    os.kill(int(open("left").read()), signal.SIGKILL)
     assert relay.totals()[0] == 5000
 
 # What's printed just before an exit isn't lost.
