@@ -26,6 +26,9 @@ const abandoned_write_time = 1s
 
 const log_retry_time = 1s
 
+// How many bytes of output are folded between two chances to read the keyboard.
+const batch_size = 256
+
 const needs_sending = tasks.Notify.new()
 const needs_drawing = tasks.Notify.new()
 const progressed = tasks.Notify.new()
@@ -92,7 +95,8 @@ fn abandon_at_cancel() {
 
 fn drain(service: Service, edit transcript: Transcript) {
   // Nothing is shown or folded until it's in the log.
-  claim before Relay.receive(output, _) { last Transcript.add(_, output) returned _ }
+  claim before feed_session(output) { last Transcript.add(_, output) returned _ }
+  claim never uses Relay.receive except [feed_session]
 
   loop {
     (output, is_last) = next_output(service)
@@ -127,8 +131,20 @@ fn pass_on(output: [u8], edit transcript: Transcript) {
     }
 
     Relay.set_alarm(none)
-    Relay.receive(output, Clock.monotonic())
-    return
+    return feed_session(output)
+  }
+}
+
+// Each line is compared with every counter, so with thousands of those, a whole read would keep
+// Ctrl-C waiting.
+fn feed_session(output: [u8]) {
+  // The session gets just these bytes, each once and in order.
+  claim Relay.receive.calls.flat_map(call => call.args.output) == output
+
+  now = Clock.monotonic()
+  for batch in output.chunks(batch_size) {
+    Relay.receive(batch, now)
+    _ = tasks.yield_now()
   }
 }
 

@@ -41,7 +41,7 @@ pub fn Service.start(program: Setting, arguments: [Text], size: (Int, Int)) -> S
   Service { child, terminal }
 }
 
-// A small read keeps the work between two looks at the keyboard short.
+// A pseudo-terminal gives no more than this at a time.
 const read_size = 4096
 
 // Returns what arrives within `wait`, which may be nothing.

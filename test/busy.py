@@ -1,0 +1,52 @@
+#!/usr/bin/env python3
+"""Ctrl-C stays prompt when it's the relay itself that has too much to do."""
+import os, statistics, time
+from harness import Relay, python
+
+# Prints `opening` once, and then `flood` for good. Another thread notes when each signal arrives.
+SERVICE = """
+import os, signal, sys, threading, time
+signal.pthread_sigmask(signal.SIG_BLOCK, [signal.SIGINT])
+def listen():
+    while signal.sigwait([signal.SIGINT]):
+        with open("time", "w") as file: file.write(str(time.monotonic()))
+        os.rename("time", "signaled")
+threading.Thread(target=listen, daemon=True).start()
+print(open("opening").read() + "here comes the flood", flush=True)
+flood = open("flood").read()
+while True:
+    print(flood, end="", flush=True)
+"""
+
+
+def check(name, opening, flood, typed_first=b""):
+    for path, text in [("opening", opening), ("flood", flood)]:
+        with open(path, "w") as file:
+            file.write(text)
+
+    delays = []
+    with Relay(python(SERVICE)) as relay:
+        relay.read_until(lambda: b"here comes the flood" in relay.output, "the flood", seconds=120)
+        for n in range(9):
+            pause_ends = time.monotonic() + 0.2 + 0.013 * n  # It mustn't keep step with the frames.
+            relay.read_until(lambda: time.monotonic() > pause_ends, "a pause")
+            pressed = time.monotonic()
+            relay.type(typed_first + b"\x03")
+            relay.read_until(lambda: os.path.exists("signaled"), "the signal")
+            delays.append(float(open("signaled").read()) - pressed)
+            os.remove("signaled")
+
+    # The median has the tighter limit, since a busy machine can delay any one press.
+    median = statistics.median(delays)
+    print(f"{name}: {median * 1000:.1f} ms, and {max(delays) * 1000:.1f} ms at worst")
+    assert median < 0.04 and max(delays) < 0.5
+    return relay.text()
+
+
+def word(n):
+    return str(n).translate(dict(zip(range(48, 58), range(97, 107))))
+
+
+messages = "".join(f"{word(n)}= x\n" * 4 for n in range(20_000))
+assert "19994 more in :counters" in check("20,000 counters", messages, messages)
+check("20,000 counters, and the most lines that a read can hold", messages, "\n" * 4096)
