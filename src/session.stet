@@ -151,11 +151,12 @@ pub fn Session.draw(edit self, now: MonotonicTime) -> Text {
   @screen.draw(@splitter.unfinished_text(), footer)
 }
 
-fn Session.footer(self, now: MonotonicTime) -> Footer {
+fn Session.footer(edit self, now: MonotonicTime) -> Footer {
   var rows = dashboard.counter_rows(@folder, @rates, min(@screen.rows / 4, max_counter_rows), now)
   status = dashboard.status_row(@folder, rows.size, @screen.columns)
-  if @viewer is some(viewer) {
-    rows.append(viewer.draw(@folder.counters[viewer.number - 1], @screen.columns, @viewer_height()))
+  height = @viewer_height()
+  if edit @viewer is some(viewer) {
+    rows.append(viewer.draw(@folder.counters[viewer.number - 1], height))
   }
 
   rows.push(status)

@@ -6,29 +6,41 @@ import ./dashboard
 import ./folding { Counter }
 import ./screen { Row }
 
+// Lines are wrapped only as they come into view. Wrapping them all at once would keep Ctrl-C
+// waiting.
 pub type Viewer {
   pub readonly number: Int,
   count: Int,  // The counter's count when it was opened.
   lines: List<Text>,
-  rows: List<Row>,
-  rows_below: Int = 0,  // How far it has been scrolled back.
+  columns: Size,
+  wrapped: Size = 0,     // How many of the last lines have been wrapped.
+  rows: List<Row> = [],  // Those lines' rows.
+  rows_below: Int = 0,   // How far it has been scrolled back.
 }
 
 pub fn Viewer.open(number: Int, counter: Counter, columns: Size) -> Viewer {
-  lines = counter.latest.map(line => line)
-  Viewer { number, count: counter.count, lines, rows: wrap(lines, columns) }
+  Viewer { number, count: counter.count, lines: counter.latest.map(line => line), columns }
 }
 
 pub fn Viewer.resize(edit self, columns: Size) {
-  @rows = wrap(@lines, columns)
+  @columns = columns
+  @wrapped = 0
+  @rows.clear()
   @rows_below = 0
 }
 
-fn wrap(lines: [Text], columns: Size) -> List<Row> {
-  lines.flat_map(line => tui.wrap(screen.row(line), columns))
+// Wraps earlier lines until there are this many rows, or none is left.
+fn Viewer.wrap_back(edit self, row_count: Int) {
+  while @rows.size < row_count and @wrapped < @lines.size {
+    @wrapped += 1
+    var rows = tui.wrap(screen.row(@lines[@lines.size - @wrapped]), @columns)
+    rows.append(replace(edit @rows, []))
+    @rows = rows
+  }
 }
 
 pub fn Viewer.page_up(edit self, height: Size) {
+  @wrap_back(@rows_below + 2 * height)
   @rows_below = min(@rows_below + height, max(@rows.size - height, 0))
 }
 
@@ -38,11 +50,12 @@ pub fn Viewer.page_down(edit self, height: Size) -> Bool {
 }
 
 // Returns a title, and at most `height` rows below it. `counter` is the counter as it is now.
-pub fn Viewer.draw(self, counter: Counter, columns: Size, height: Size) -> List<Row> {
+pub fn Viewer.draw(edit self, counter: Counter, height: Size) -> List<Row> {
+  @wrap_back(@rows_below + height)
   title = "#{@number}: last {@lines.size} of {@count.with_commas()}"
     + ", {(counter.count - @count).with_commas()} since | PgUp older, PgDn newer, Esc closes"
   page = @rows[..@rows.size - @rows_below].last_items(height)
-  var drawn: List<Row> = [dashboard.bar(title, columns, tui.Style { color: :cyan, reverse: true })]
+  var drawn: List<Row> = [dashboard.bar(title, @columns, tui.Style { color: :cyan, reverse: true })]
   drawn.extend(page)
   drawn
 }

@@ -50,3 +50,5 @@ def word(n):
 messages = "".join(f"{word(n)}= x\n" * 4 for n in range(20_000))
 assert "19994 more in :counters" in check("20,000 counters", messages, messages)
 check("20,000 counters, and the most lines that a read can hold", messages, "\n" * 4096)
+check("paging a counter of the longest lines", ("wörd " * 10_000 + "\n") * 210, "tick\n" * 100,
+      typed_first=b":open 1\r\x1b[6~")
