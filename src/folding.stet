@@ -26,6 +26,14 @@ pub type Folder {
 }
   claim @received == @shown + @counters.sum(counter => counter.count)
 
+  // No parcel is listed twice, so one :unfollow is always enough.
+  claim every later in 0..@followed.size {
+    every earlier in 0..later { not is_same_parcel(@followed[earlier], @followed[later]) }
+  }
+
+  // A parcel is followed until it's unfollowed.
+  claim every method except [unfollow, unfollow_all] { (old @followed).is_prefix_of(@followed) }
+
 pub type Counter {
   pub readonly template: Template,
   pub readonly count: Int = 0,
@@ -60,8 +68,10 @@ pub fn Folder.receive(edit self, piece: Piece, now: MonotonicTime) {
 
   // A line that names a followed parcel is shown, in capitals or not.
   claim if piece is :whole(line) {
-    every parcel in old @followed {
-      if line.lower_ascii().contains(parcel.lower_ascii()) { was_shown(old self, self, line) }
+    every parcel: Text {
+      if (old self).follows(parcel) and line.lower_ascii().contains(parcel.lower_ascii()) {
+        was_shown(old self, self, line)
+      }
     }
   }
 
@@ -179,15 +189,34 @@ pub fn Folder.take_unprinted(edit self) -> List<ShownLine> { replace(edit @unpri
 
 pub fn Folder.expect_reply(edit self, now: MonotonicTime) { @replies_until = now + reply_time }
 
+pub spec fn Folder.follows(self, parcel: Str) -> Bool {
+  any each in @followed { is_same_parcel(each, parcel) }
+}
+
+pub spec fn is_same_parcel(a: Str, b: Str) -> Bool { a.lower_ascii() == b.lower_ascii() }
+
 pub fn Folder.follow(edit self, parcel: Str) {
+  claim every other: Text {
+    @follows(other) == ((old self).follows(other) or is_same_parcel(other, parcel))
+  }
+
   if not @followed.any(each => each.equals_no_case_ascii(parcel)) { @followed.push(parcel) }
 }
 
 // Returns false if the parcel wasn't being followed.
 pub fn Folder.unfollow(edit self, parcel: Str) -> Bool {
+  claim result == (old self).follows(parcel)
+  claim every other: Text {
+    @follows(other) == ((old self).follows(other) and not is_same_parcel(other, parcel))
+  }
+
   at = @followed.find_where(each => each.equals_no_case_ascii(parcel)) else return false
   _ = @followed.remove(at)
   true
 }
 
-pub fn Folder.unfollow_all(edit self) { @followed.clear() }
+pub fn Folder.unfollow_all(edit self) {
+  claim @followed.is_empty()
+
+  @followed.clear()
+}

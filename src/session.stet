@@ -28,6 +28,8 @@ pub type Session {
   viewer: Viewer? = none,
   alarm: Text? = none,
 }
+  // Only a typed command changes what's followed.
+  claim every method except [press, submit] { @folder.followed == old @folder.followed }
 
 pub fn Session.new(size: (Int, Int), palette: colors.ColorSupport, now: MonotonicTime) -> Session {
   Session { rates: Rates.new(now), screen: Screen.new(size, palette) }
@@ -62,6 +64,19 @@ pub fn Session.press(edit self, event: tui.Event, now: MonotonicTime) {
 }
 
 fn Session.submit(edit self, now: MonotonicTime) {
+  // :follow follows its parcel, and a parcel is only dropped by an :unfollow of it, or of all.
+  claim every commands.parse returned request {
+    if request is :follow(parcel) { @folder.follows(parcel) }
+  }
+
+  claim every parcel: Text {
+    if (old @folder).follows(parcel) and not @folder.follows(parcel) {
+      any commands.parse returned :unfollow(named) {
+        if named is some(name) { folding.is_same_parcel(name, parcel) }
+      }
+    }
+  }
+
   if @editor.text().size > max_typed_bytes {
     return @note("a terminal takes only {max_typed_bytes.with_commas()} bytes in a line")
   }
