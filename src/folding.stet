@@ -106,8 +106,8 @@ spec fn was_folded(before: Folder, after: Folder, line: Str) -> Bool {
 }
 
 spec fn is_unfamiliar(folder: Folder, line: [Word]) -> Bool {
-  (every counter in folder.counters { counter.template.agreement(line) is none })
-    and (every template in folder.candidates { template.agreement(line) is none })
+  (every counter in folder.counters { not counter.template.fits(line) })
+    and (every template in folder.candidates { not template.fits(line) })
 }
 
 spec fn template_count(folder: Folder) -> Int { folder.counters.size + folder.candidates.size }

@@ -26,6 +26,7 @@ type Slot {
   numbers: Values = :usual([]),
   plain_words: Values = :usual([]),
 }
+  claim @has_varied or (@numbers.has_only(@first) and @plain_words.has_only(@first))
 
 type Values = usual(List<Value>) | anything
 type Value { text: Text, streak: Streak, was_common: Bool = false }
@@ -33,7 +34,51 @@ type Value { text: Text, streak: Streak, was_common: Bool = false }
 // A run of sightings with no quiet time between them.
 type Streak { count: Int, last: MonotonicTime }
 
+// To fit, a line needs as many words, the same labels, and agreement in at least half of the
+// places. Numbers aren't compared, or a timestamp would make any two short messages look alike.
+pub spec fn Template.fits(self, line: [Word]) -> Bool {
+  line.size == @slots.size
+    and 2 * @places_agreed(line, line.size) >= @places_compared(line, line.size)
+    and (every at in 0..line.size {
+      if line[at].kind is :label or @slots[at].kind is :label { @slots[at].agrees(line[at]) }
+    })
+}
+
+spec fn Template.places_compared(self, line: [Word], end: Int) -> Int {
+  require end <= line.size and end <= @slots.size
+
+  range_list(0, end).count(at => @slots[at].is_compared(line[at]))
+}
+
+spec fn Template.places_agreed(self, line: [Word], end: Int) -> Int {
+  require end <= line.size and end <= @slots.size
+
+  range_list(0, end).count(at => @slots[at].is_compared(line[at]) and @slots[at].agrees(line[at]))
+}
+
+spec fn Slot.is_compared(self, word: Word) -> Bool {
+  not (@kind is :number and word.kind is :number)
+}
+
+spec fn Slot.agrees(self, word: Word) -> Bool { not @has_varied and word.text == @first }
+
+// Whether the line has the template's own word in each place that has never varied.
+pub spec fn Template.fixed_words_match(self, line: [Word]) -> Bool {
+  line.size == @slots.size
+    and (every at in 0..line.size { @slots[at].has_varied or line[at].text == @slots[at].first })
+}
+
+// The words of the line that started the template.
+pub spec fn Template.first_words(self) -> [Text] { @slots.map(slot => slot.first) }
+
+spec fn Values.has_only(self, text: Str) -> Bool {
+  self is :usual(values) and (every value in values { value.text == text })
+}
+
 pub fn Template.new(line: [Word], now: MonotonicTime) -> Template {
+  claim result.first_words() == line.map(word => word.text)
+  claim every slot in result.slots { not slot.has_varied }
+
   var slots =
     line.map(word => Slot { first: word.text, kind: word.kind, follows_space: word.follows_space })
 
@@ -42,12 +87,15 @@ pub fn Template.new(line: [Word], now: MonotonicTime) -> Template {
 }
 
 // Returns how many of the line's words agree with the template, or none if the line doesn't fit it.
-// To fit, it needs as many words, the same labels, and agreement in at least half of the places.
-// Numbers aren't counted, or a timestamp would make any two short messages look alike.
 pub fn Template.agreement(self, line: [Word]) -> Int? {
+  claim (result is not none) == @fits(line)
+
   if line.size != @slots.size { return none }
   var agreed = 0, differed = 0
   for at, slot in @slots {
+    invariant agreed == @places_agreed(line, at)
+    invariant agreed + differed == @places_compared(line, at)
+
     word = line[at]
     if word.kind is :number and slot.kind is :number { continue }
     if not slot.has_varied and word.text == slot.first {
@@ -64,6 +112,8 @@ pub fn Template.agreement(self, line: [Word]) -> Int? {
 
 // Whether the template is common, and each of the line's words is common in its place.
 pub fn Template.is_routine(self, line: [Word], now: MonotonicTime) -> Bool {
+  claim if result { @fixed_words_match(line) }
+
   @streak.is_common(now)
     and line.size == @slots.size
     and (every at in 0..line.size { @slots[at].is_common(line[at], now) })
@@ -71,6 +121,14 @@ pub fn Template.is_routine(self, line: [Word], now: MonotonicTime) -> Bool {
 
 pub fn Template.learn(edit self, line: [Word], now: MonotonicTime) {
   require line.size == @slots.size
+
+  claim @first_words() == (old self).first_words()
+  claim if (old self).fits(line) { @fits(line) }
+
+  // A place only counts as varying once a line has had another word there.
+  claim every at in 0..line.size {
+    @slots[at].has_varied == ((old @slots)[at].has_varied or line[at].text != @slots[at].first)
+  }
 
   @streak.extend(now)
   for at, word in line { @slots[at].learn(word, now) }

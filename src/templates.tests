@@ -7,11 +7,11 @@ fn learned(lines: [Text]) -> Template {
 }
 
 fn Template.teach(edit self, line: Str, now: MonotonicTime) {
-  expect @fits(line)
+  expect @accepts(line)
   @learn(words.split(line), now)
 }
 
-fn Template.fits(self, line: Str) -> Bool { @agreement(words.split(line)) is not none }
+fn Template.accepts(self, line: Str) -> Bool { @agreement(words.split(line)) is not none }
 
 fn Template.knows(self, line: Str, after: Duration = 0s) -> Bool {
   @is_routine(words.split(line), start + after)
@@ -30,15 +30,15 @@ test "a pattern has a mark for each word that varied, and leaves out rare values
 
 test "a line fits if it has the same labels and half of the words" {
   template = learned(["12:00:01 scan done at=York"])
-  expect template.fits("12:00:02 sort done at=Leeds")
-  expect not template.fits("12:00:01 sort failed at=Leeds")
-  expect not template.fits("12:00:01 scan done to=York")
-  expect not template.fits("12:00:01 scan done at=York again")
-  expect not learned(["1 2 3 4 started"]).fits("1 2 3 4 crashed")
+  expect template.accepts("12:00:02 sort done at=Leeds")
+  expect not template.accepts("12:00:01 sort failed at=Leeds")
+  expect not template.accepts("12:00:01 scan done to=York")
+  expect not template.accepts("12:00:01 scan done at=York again")
+  expect not learned(["1 2 3 4 started"]).accepts("1 2 3 4 crashed")
 }
 
 test "a template can't wear away until everything fits it" {
-  expect not learned(["a b c d", "a b x y"]).fits("a z c d")
+  expect not learned(["a b c d", "a b x y"]).accepts("a z c d")
 }
 
 test "a message is routine after three sightings, until it goes quiet" {
