@@ -39,6 +39,7 @@ pub type Counter {
   pub readonly count: Int = 0,
   pub readonly latest: Deque<Text> = Deque(),
 }
+  claim @latest.size == min(@count, lines_kept)
 
 pub data ShownLine { text: Text, reason: Reason }
 pub type Reason = new_template | rare | followed
@@ -59,12 +60,13 @@ pub fn Folder.receive(edit self, piece: Piece, now: MonotonicTime) {
   claim @received == old @received + if piece is :more_of_long_line(_) { 0 } else { 1 }
   claim @followed == old @followed
 
-  // A line goes to the screen or to a counter, and never to both.
+  // A line goes to the screen or to one counter that it fits, and never to both.
   claim if piece is :whole(line) {
-    was_shown(old self, self, line) or was_folded(old self, self, line)
+    was_shown(old self, self, line) or was_folded(old self, self, line, words.split(line))
   }
 
   claim if piece is :start_of_long_line(text) { was_shown(old self, self, text) }
+  claim if piece is :more_of_long_line(text) { was_queued(old self, self, text) }
 
   // A line that names a followed parcel is shown, in capitals or not.
   claim if piece is :whole(line) {
@@ -93,16 +95,46 @@ pub fn Folder.receive(edit self, piece: Piece, now: MonotonicTime) {
 }
 
 spec fn was_shown(before: Folder, after: Folder, line: Str) -> Bool {
-  after.shown == before.shown + 1
-    and after.unprinted.size == before.unprinted.size + 1
-    and after.unprinted[..before.unprinted.size] == before.unprinted
-    and after.unprinted[before.unprinted.size].text == line
+  after.shown == before.shown + 1 and was_queued(before, after, line)
 }
 
-spec fn was_folded(before: Folder, after: Folder, line: Str) -> Bool {
+spec fn was_queued(before: Folder, after: Folder, text: Str) -> Bool {
+  after.unprinted.size == before.unprinted.size + 1
+    and after.unprinted[..before.unprinted.size] == before.unprinted
+    and after.unprinted[before.unprinted.size].text == text
+    and after.counters.size == before.counters.size
+    and (every at in 0..after.counters.size { has_same_lines(before, after, at) })
+}
+
+spec fn was_folded(before: Folder, after: Folder, line: Str, its_words: [Word]) -> Bool {
   after.shown == before.shown
     and after.unprinted == before.unprinted
-    and (any counter in after.counters { counter.latest.last() is some(last) and last == line })
+    and after.counters.size >= before.counters.size
+    and (any at in 0..after.counters.size {
+      after.counters[at].template.fits(its_words)
+        and after.counters[at].template.fixed_words_match(its_words)
+        and is_only_taker(before, after, line, at)
+    })
+}
+
+// The counter at `at` has counted the line and kept it, and no other has.
+spec fn is_only_taker(before: Folder, after: Folder, line: Str, at: Int) -> Bool {
+  after.count_at(at) == before.count_at(at) + 1
+    and after.latest_at(at) == before.latest_at(at).last_items(199) + [line]
+    and (every other in 0..after.counters.size {
+      other == at or has_same_lines(before, after, other)
+    })
+}
+
+spec fn has_same_lines(before: Folder, after: Folder, at: Int) -> Bool {
+  after.count_at(at) == before.count_at(at) and after.latest_at(at) == before.latest_at(at)
+}
+
+// A counter that doesn't exist yet has no lines.
+spec fn Folder.count_at(self, at: Int) -> Int { @counters.get(at)?.count else 0 }
+
+spec fn Folder.latest_at(self, at: Int) -> [Text] {
+  if @counters.get(at) is some(counter) { counter.latest.items() } else { [] }
 }
 
 spec fn is_unfamiliar(folder: Folder, line: [Word]) -> Bool {
@@ -129,6 +161,15 @@ fn Folder.names_followed_parcel(self, line: Str) -> Bool {
 // Nothing is learned from a reply, so that a table that the engineer asked for is shown whole.
 fn Folder.classify(edit self, line: [Word], now: MonotonicTime) -> Verdict {
   claim if is_unfamiliar(old self, line) { result is :show(:new_template) }
+  claim every at in 0..@counters.size { has_same_lines(old self, self, at) }
+  claim if result is :fold(at) {
+    at < @counters.size
+      and @counters.size >= old @counters.size
+      and @counters[at].template.fits(line)
+      and @counters[at].template.fixed_words_match(line)
+  } else {
+    @counters.size == old @counters.size
+  }
 
   is_reply = now < @replies_until
   if closest(@counters.size, at => @counters[at].template.agreement(line)) is some(at) {
@@ -178,11 +219,16 @@ fn Folder.show(edit self, text: Str, reason: Reason) {
 }
 
 fn Folder.fold(edit self, line: Str, at: Size) {
+  claim is_only_taker(old self, self, line, at)
+
   @received += 1
-  edit counter = @counters[at]
-  counter.count += 1
-  if counter.latest.size == lines_kept { _ = counter.latest.pop_front() }
-  counter.latest.push_back(line)
+  @counters[at].add(line)
+}
+
+fn Counter.add(edit self, line: Str) {
+  @count += 1
+  if @latest.size == lines_kept { _ = @latest.pop_front() }
+  @latest.push_back(line)
 }
 
 pub fn Folder.take_unprinted(edit self) -> List<ShownLine> { replace(edit @unprinted, []) }
