@@ -87,6 +87,15 @@ pub fn Folder.receive(edit self, piece: Piece, now: MonotonicTime) {
     was_shown(old self, self, line)
   }
 
+  // That includes one that takes a stale one's place. It's made of the very line that's shown.
+  claim every first_words: List<Text> {
+    if @has_template(first_words) and not (old self).has_template(first_words) {
+      piece is :whole(line)
+        and first_words == words.split(line).map(word => word.text)
+        and was_shown(old self, self, line)
+    }
+  }
+
   match piece {
     :whole(line) => @receive_line(line, now)
     :start_of_long_line(text) => @show(text, :rare)
@@ -144,6 +153,11 @@ spec fn is_unfamiliar(folder: Folder, line: [Word]) -> Bool {
 
 spec fn template_count(folder: Folder) -> Int { folder.counters.size + folder.candidates.size }
 
+spec fn Folder.has_template(self, first_words: [Text]) -> Bool {
+  (any counter in @counters { counter.template.first_words() == first_words })
+    or (any template in @candidates { template.first_words() == first_words })
+}
+
 fn Folder.receive_line(edit self, line: Str, now: MonotonicTime) {
   if @names_followed_parcel(line) { return @show(line, :followed) }
   match @classify(words.split(line), now) {
@@ -169,6 +183,12 @@ fn Folder.classify(edit self, line: [Word], now: MonotonicTime) -> Verdict {
       and @counters[at].template.fixed_words_match(line)
   } else {
     @counters.size == old @counters.size
+  }
+
+  claim every first_words: List<Text> {
+    if @has_template(first_words) and not (old self).has_template(first_words) {
+      result is :show(:new_template) and first_words == line.map(word => word.text)
+    }
   }
 
   is_reply = now < @replies_until
@@ -203,6 +223,11 @@ fn closest(count: Size, agreement: fn(Size) -> Int?) -> Size? {
 }
 
 fn remember(edit candidates: List<Template>, take template: Template) {
+  claim every kept in candidates {
+    kept.first_words() == template.first_words()
+      or (any earlier in old candidates { earlier.first_words() == kept.first_words() })
+  }
+
   while (candidates.size >= max_candidates
         or candidates.sum(each => each.size()) > max_candidate_words)
       and candidates.find_min_by(each => each.last_seen()) is some(stalest) {

@@ -84,6 +84,10 @@ test "one-off messages push out only each other" {
 
   expect folder.candidates.size == 1000
   expect folder.feed(scan(1)) is none
+
+  // The latest is remembered, and the earliest is new again.
+  expect folder.feed("bajj= x") == :rare
+  expect folder.feed("a= x") == :new_template
 }
 
 // No two of these share a template, as each has its own number of words.
