@@ -1,3 +1,5 @@
+import ./plain_folder { PlainFolder }
+
 const start = MonotonicTime.distant_past()
 
 // Returns why the line was shown, or none if it was folded.
@@ -90,31 +92,54 @@ test "one-off messages push out only each other" {
   expect folder.feed("a= x") == :new_template
 }
 
-// No two of these share a template, as each has its own number of words.
+// All but the first two have as many words as each other, and most of the same ones. But each has
+// something of its own, so its first line is news.
 table Message | start: Str {
   scan        | "scan"
-  load        | "loaded on van"
   alarm       | "belt 4 has jammed on"
+  load        | "loaded on van"
+  load_bike   | "loaded on bike"
+  load_bay    | "loaded on B7"
+  lost        | "lost on van"
+  found       | "found under van"
+  load_to     | "loaded to= van"
+  load_from   | "loaded from= van"
 }
 
 type Parcel = Int where 100 <= it < 112
 
 type Step =
   | print(Message, Parcel, times: u8)
+  | flood(Message)
   | follow(Parcel)
   | unfollow(Parcel)
   | command
   | wait(u8)
 
-test "the spec's rules hold through any session" (steps: List<Step>) {
-  var folder = Folder.new(), now = 0s
+fn Step.lines(self) -> List<(Message, Int)> {
+  match self {
+    :print(message, parcel, times) => List.filled(times % 8, (message, Int(parcel)))
+    :flood(message) => List.filled_by(12, n => (message, 100 + n))
+    else => []
+  }
+}
+
+// Checks the spec's rules at each step, and that the plain model folds the same lines in the same
+// counters.
+fn check_session(steps: [Step]) {
+  var folder = Folder.new(), model = PlainFolder.new(), now = 0s, replies_until = 0s
   var followed = Set<Int>(), seen = Set<Message>(), received = 0, shown = 0
   for step in steps {
     match step {
-      :print(message, parcel, times) => for _ in 0..times % 8 {
-        is_shown = folder.feed("{message.start} PK{parcel}", after: now) is not none
+      :print(_, _, _) | :flood(_) => for (message, parcel) in step.lines() {
+        line = "{message.start} PK{parcel}"
+        is_shown = folder.feed(line, after: now) is not none
         is_first = seen.add(message)
         if is_first or followed.has(parcel) { expect is_shown }
+        if not followed.has(parcel) {
+          expect is_shown == model.feed(line, now, now < replies_until)
+        }
+
         received += 1
         shown += Int(is_shown)
       }
@@ -123,10 +148,28 @@ test "the spec's rules hold through any session" (steps: List<Step>) {
         _ = followed.add(parcel)
       }
       :unfollow(parcel) => expect folder.unfollow("PK{parcel}") == followed.swap_remove(parcel)
-      :command => folder.expect_reply(start + now)
+      :command => {
+        folder.expect_reply(start + now)
+        replies_until = now + 1s
+      }
       :wait(tenths) => now += 100ms * Int(tenths)
     }
 
     expect (folder.received, folder.shown, folder.folded()) == (received, shown, received - shown)
+  }
+
+  expect folder.counters.map(counter => (counter.count, counter.latest.map(line => line)))
+    == model.folded_lines().map(lines => (Int(lines.size), copy lines.last_items(200)))
+}
+
+test "the spec's rules hold through any session" (steps: List<Step>) { check_session(steps) }
+
+test "a message isn't lost among floods of two others that look like it" {
+  for first in Message.all {
+    for second in Message.all {
+      for third in Message.all {
+        check_session([:flood(first), :flood(second), :flood(third)])
+      }
+    }
   }
 }
