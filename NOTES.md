@@ -9,6 +9,10 @@
   shows its last 200 lines, and following starts from the command. The rest is in the log.
 - **Does the service ask for passwords?** Its terminal's echo is always off, so that typing doesn't mix
   with the flood. So the relay can't tell such a prompt, and shows what's typed. It doesn't log it.
+- **Should a reply always be shown whole?** Nothing marks a line as a reply, so one that's slow, or
+  looks like the flood, is folded (see Folding). It can be read with `:open`, or in the log.
+- **Is an error code in a parcel number's place a new template?** Today it isn't. In a flood of
+  `scan PK1042 at York`, even the first `scan E500_TIMEOUT at York` is folded, as that word has a digit.
 
 ## Rules that must always hold
 
@@ -22,11 +26,12 @@
 ## Other rules
 
 Folding:
-- A line fits a template if it has as many words, the same `label=` words, and the same word in at least half of the places. A place where both have a digit isn't compared.
+- A line fits a template if it has as many words, the same `label=` words, and the same word in at least half of the places. A place that has ever varied counts as different, and one where both have a digit isn't compared. A word with a digit is never a label.
+- Of the templates that a line fits, those with counters come first, then the one that agrees in most places, and then the earliest.
 - Something is common once it has been seen three times with no gap of over 10 s, and until there is one.
 - A line is folded only if its template is common, and so is each of its words in its place.
 - Any value is common in a place that varies freely: one that has held 2 times of day, 9 words with digits, or 17 other words that were all seen within 10 s.
-- For 1 s after a line or Ctrl-C is sent, nothing new becomes common, so that the reply is shown whole.
+- For 1 s after a line or Ctrl-C is sent, nothing new becomes common. So a reply is only sure to be shown whole if it all comes within that second, and isn't like lines that are being folded already. One with the flood's own shape is folded, and a later one is learned like any output: 30 numbered rows show as 9.
 - A line names a parcel if it has that text anywhere, ignoring ASCII case. Several can be followed at once.
 - A counter keeps its number and is never dropped. Of the templates with no counter, the stalest are forgotten beyond 1,000, or 100,000 words.
 

@@ -172,7 +172,7 @@ fn Folder.names_followed_parcel(self, line: Str) -> Bool {
 }
 
 // Learns from the line, and gives its template a counter if this is the first line to be folded.
-// Nothing is learned from a reply, so that a table that the engineer asked for is shown whole.
+// Nothing new is learned just after a command, so that a table in reply doesn't fold itself.
 fn Folder.classify(edit self, line: [Word], now: MonotonicTime) -> Verdict {
   claim if is_unfamiliar(old self, line) { result is :show(:new_template) }
   claim every at in 0..@counters.size { has_same_lines(old self, self, at) }

@@ -39,6 +39,11 @@ test "new messages and odd values are shown in the middle of a flood" {
   expect folder.feed(scan(8)) is none
 }
 
+test "an odd word with a digit isn't noticed where numbers vary freely" {
+  var folder = flooded()
+  expect folder.feed("scan {each("E500_TIMEOUT", "error2=")} at York status ok") is none
+}
+
 test "a message that comes once a minute is always shown" {
   var folder = Folder.new()
   for minute in 0..100 {
@@ -56,7 +61,7 @@ test "a parcel is shown for as long as it's followed, in either case" {
   expect folder.feed(scan(77)) is none
 }
 
-test "a reply is shown whole, while the flood stays folded" {
+test "a prompt reply of a new shape is shown whole, while the flood stays folded" {
   var folder = flooded()
   folder.expect_reply(start)
   for row in 0..50 {
@@ -65,6 +70,21 @@ test "a reply is shown whole, while the flood stays folded" {
   }
 
   expect List.filled_by(4, _ => folder.feed("tick", after: 1s)).last() == some(none)
+}
+
+test "a reply with the flood's own shape is folded with it" {
+  var folder = flooded()
+  folder.expect_reply(start)
+  for row in 0..30 { expect folder.feed(scan(row)) is none }
+}
+
+test "a reply that comes after a second is learned and folded like any other output" {
+  var folder = flooded()
+  folder.expect_reply(start)
+  delay = each(1s, 1300ms)
+  for row in 0..30 {
+    expect (folder.feed("van {row} is loading", after: delay) is not none) == (row < 9)
+  }
 }
 
 test "a long line is shown in all its parts, and counts once" {

@@ -60,6 +60,16 @@ test "Ctrl-C drops what was typed ahead, and is sent itself if it wasn't a signa
   expect desk.session.unsent == [3]
 }
 
+test "Enter and Ctrl-C each give the service a second to reply in full" {
+  var desk = Desk.new()
+  desk.type_keys(each("vans\r", "\x03"))
+  desk.flood(0, 30)
+  expect desk.look().contains("30 received = 30 shown + 0 folded")
+  desk.now += 1s
+  desk.flood(30, 60)
+  expect desk.look().contains("60 received = 39 shown + 21 folded")
+}
+
 test "a line that the terminal would cut short isn't sent" {
   var desk = Desk.new()
   desk.type_keys("x".repeat(4096) + "\r")
