@@ -23,6 +23,8 @@ pub type Folder {
   pub readonly unprinted: List<ShownLine> = [],
   candidates: List<Template> = [],
   replies_until: MonotonicTime = MonotonicTime.distant_past(),
+  pub readonly pieces: ProofOnly<List<Piece>> = proof_only([]),  // All that it has received.
+  pub readonly queued: ProofOnly<List<Piece>> = proof_only([]),  // Those that it didn't fold.
 }
   claim @received == @shown + @counters.sum(counter => counter.count)
 
@@ -59,6 +61,8 @@ pub fn Folder.folded(self) -> Int {
 pub fn Folder.receive(edit self, piece: Piece, now: MonotonicTime) {
   claim @received == old @received + if piece is :more_of_long_line(_) { 0 } else { 1 }
   claim @followed == old @followed
+  claim @pieces == old @pieces + [piece]
+  claim @queued == if @unprinted == old @unprinted { old @queued } else { old @queued + [piece] }
 
   // A line goes to the screen or to one counter that it fits, and never to both.
   claim if piece is :whole(line) {
@@ -96,11 +100,15 @@ pub fn Folder.receive(edit self, piece: Piece, now: MonotonicTime) {
     }
   }
 
+  spec queue_size = @unprinted.size
   match piece {
     :whole(line) => @receive_line(line, now)
     :start_of_long_line(text) => @show(text, :rare)
     :more_of_long_line(text) => @unprinted.push(ShownLine { text, reason: :rare })
   }
+
+  @pieces = proof_only(@pieces + [piece])
+  @queued = proof_only(if @unprinted.size > queue_size { @queued + [piece] } else { @queued })
 }
 
 spec fn was_shown(before: Folder, after: Folder, line: Str) -> Bool {

@@ -15,9 +15,11 @@ pub type Screen {
   display: tui.InPlace,
   height: Int,  // The rows below the last printed line, which are drawn again in each frame.
   was_resized: Bool = false,
-  waiting: List<Row> = [],
+  pub readonly waiting: List<Row> = [],
   waiting_bytes: Int = 0,
 }
+  // A row waits until it's drawn.
+  claim every method except [draw, close, print_above] { (old @waiting).is_prefix_of(@waiting) }
 
 // The rows at the foot of the terminal. The cursor is in the last one.
 pub data Footer { rows: List<Row>, cursor_column: Int }
@@ -37,6 +39,8 @@ pub fn Screen.resize(edit self, size: (Int, Int)) {
 }
 
 pub fn Screen.print(edit self, take row: Row) {
+  claim @waiting == old @waiting + [row]
+
   @waiting_bytes += row.sum(run => run.text.size)
   @waiting.push(row)
 }
@@ -47,6 +51,12 @@ pub fn Screen.has_room(self) -> Bool {
 
 // Returns what to write to the terminal. `unfinished` goes just below the printed lines.
 pub fn Screen.draw(edit self, unfinished: Str, footer: Footer) -> Text {
+  // The waiting rows are printed, each once and in order.
+  claim @waiting.is_empty() and tui.InPlace.draw.calls.size == 1
+  claim any tui.InPlace.draw(_, rows, _) returned text {
+    rows == old @waiting and result.ends_with(text)
+  }
+
   move = if replace(edit @was_resized, false) { @move_to_foot() } else { "" }
 
   // The frame gives up only the rows that printed lines take, or the footer would move up.
@@ -68,6 +78,11 @@ fn Screen.move_to_foot(edit self) -> Text {
 
 // Returns what to write to print the last lines and take the footer away.
 pub fn Screen.close(edit self) -> Text {
+  claim @waiting.is_empty() and tui.InPlace.draw.calls.size == 1
+  claim any tui.InPlace.draw(_, rows, _) returned text {
+    rows == old @waiting and result.starts_with(text)
+  }
+
   last_lines = @print_above(tui.Frame.new((@columns, 1)))
   last_lines + @display.restore()
 }

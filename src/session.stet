@@ -28,6 +28,17 @@ pub type Session {
   viewer: Viewer? = none,
   alarm: Text? = none,
 }
+  // Each line of the output has reached the folder once, in order, and has been counted.
+  claim @folder.pieces == @splitter.pieces
+  claim has_true_totals(@folder)
+
+  // No line is left in the folder's queue, and only drawing takes one out of the screen's.
+  claim @folder.unprinted.is_empty()
+  claim every method except [draw, close] { (old @screen.waiting).is_prefix_of(@screen.waiting) }
+
+  // Nothing else is taken for the service's output.
+  claim every method except [receive, close] { @splitter.output == old @splitter.output }
+
   // Only a typed command changes what's followed.
   claim every method except [press, submit] { @folder.followed == old @folder.followed }
 
@@ -36,12 +47,51 @@ pub fn Session.new(size: (Int, Int), palette: colors.ColorSupport, now: Monotoni
 }
 
 pub fn Session.receive(edit self, output: [u8], now: MonotonicTime) {
-  for piece in @splitter.push(output) { @receive_piece(piece, now) }
+  claim @splitter.output == old @splitter.output + output
+
+  // The screen gets just the lines that weren't folded, each once and in order.
+  claim texts_of(@screen.waiting) == texts_due(old self, @folder)
+
+  // What has been typed is left alone.
+  claim identical(@editor, old @editor) and @unsent == old @unsent
+
+  pieces = @splitter.push(output)
+  for at, piece in pieces {
+    invariant @folder.unprinted.is_empty() and @folder.followed == old @folder.followed
+    invariant @folder.pieces == old @folder.pieces + pieces[..at]
+    invariant has_true_totals(@folder)
+    invariant (old @folder.queued).is_prefix_of(@folder.queued)
+    invariant (old @screen.waiting).is_prefix_of(@screen.waiting)
+    invariant texts_of(@screen.waiting) == texts_due(old self, @folder)
+
+    fold_or_print(piece, edit @folder, edit @screen, now)
+  }
 }
 
-fn Session.receive_piece(edit self, piece: Piece, now: MonotonicTime) {
-  @folder.receive(piece, now)
-  for line in @folder.take_unprinted() { @screen.print(row(line.text, style_for(line.reason))) }
+spec fn has_true_totals(folder: Folder) -> Bool {
+  folder.received == lines.lines_started(folder.pieces)
+    and folder.shown == lines.lines_started(folder.queued)
+}
+
+// What was already waiting to be printed, and then what the folder has queued since.
+spec fn texts_due(before: Session, folder: Folder) -> [[Text]] {
+  since = folder.queued[min(before.folder.queued.size, folder.queued.size)..]
+  texts_of(before.screen.waiting) + since.map(piece => [piece.content()])
+}
+
+spec fn texts_of(rows: [screen.Row]) -> [[Text]] { rows.map(runs => runs.map(run => run.text)) }
+
+fn fold_or_print(piece: Piece, edit folder: Folder, edit screen: Screen, now: MonotonicTime) {
+  proved require folder.unprinted.is_empty() and has_true_totals(folder)
+  claim folder.unprinted.is_empty() and has_true_totals(folder)
+  claim folder.pieces == old folder.pieces + [piece] and folder.followed == old folder.followed
+  claim (old screen.waiting).is_prefix_of(screen.waiting)
+  claim (folder.queued == old folder.queued and screen.waiting == old screen.waiting)
+    or (folder.queued == old folder.queued + [piece]
+      and texts_of(screen.waiting) == texts_of(old screen.waiting) + [[piece.content()]])
+
+  folder.receive(piece, now)
+  for line in folder.take_unprinted() { screen.print(row(line.text, style_for(line.reason))) }
 }
 
 table style_for(reason: folding.Reason) -> tui.Style {
@@ -127,6 +177,8 @@ fn Session.page_down(edit self) {
 }
 
 fn Session.list_counters(edit self) {
+  claim identical(@folder, old @folder)
+
   for counter in dashboard.counter_list(@folder) { @screen.print(counter) }
 }
 
@@ -161,6 +213,11 @@ pub fn Session.set_alarm(edit self, take alarm: Text?) { @alarm = alarm }
 
 // Returns what to write to the terminal.
 pub fn Session.draw(edit self, now: MonotonicTime) -> Text {
+  claim @screen.waiting.is_empty()
+  claim any tui.InPlace.draw(_, rows, _) returned text {
+    rows == old @screen.waiting and result.ends_with(text)
+  }
+
   @rates.update(@folder, now)
   footer = @footer(now)
   @screen.draw(@splitter.unfinished_text(), footer)
@@ -186,7 +243,13 @@ fn Session.footer(edit self, now: MonotonicTime) -> Footer {
 
 // Returns the last thing to write, which leaves the counters and the totals in the scrollback.
 pub fn Session.close(edit self, now: MonotonicTime) -> Text {
-  if @splitter.finish() is some(last) { @receive_piece(last, now) }
+  // The closing totals account for every line of the output, even one that has no line feed.
+  claim @folder.received == lines.line_count(old @splitter.output)
+  claim any tui.InPlace.draw(_, rows, _) returned text {
+    texts_due(old self, @folder).is_prefix_of(texts_of(rows)) and result.starts_with(text)
+  }
+
+  if @splitter.finish() is some(last) { fold_or_print(last, edit @folder, edit @screen, now) }
   @list_counters()
   @note(dashboard.totals(@folder))
   @screen.close()
