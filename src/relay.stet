@@ -65,6 +65,13 @@ shared port Relay = State {
 // Returns once the service has ended, and all its output has been logged and drawn. A cancel, as at
 // a signal, stops the service, and its last words are still logged.
 pub fn run(service: Service, edit transcript: Transcript, screen: terminal.Screen) -> Exit {
+  // No other task may take output or frames, or the claims of these two would miss them.
+  claim never uses Service.read except [drain]
+  claim never uses Service.read_leftovers except [drain]
+  claim never uses Session.receive except [drain]
+  claim never uses Transcript.add except [drain]
+  claim never uses tui.InPlace.draw except [paint]
+
   var session = Session.new(screen.size(), terminal.palette(:output), Clock.monotonic())
   session.note("the complete output is in {transcript.name()}")
   with Relay = State { session } {
@@ -98,6 +105,12 @@ fn drain(service: Service, edit transcript: Transcript) {
   claim before feed_session(output) { last Transcript.add(_, output) returned _ }
   claim never uses Relay.receive except [feed_session]
 
+  // The log and the session both get all that's read, once and in order, unless the log is given
+  // up.
+  claim transcript.added == old transcript.added + output_fed()
+  claim if transcript.failure is none { output_fed() == output_read() }
+  claim never uses Net except [next_output]
+
   loop {
     (output, is_last) = next_output(service)
 
@@ -112,8 +125,21 @@ fn drain(service: Service, edit transcript: Transcript) {
   Relay.reach(:drained)
 }
 
+spec fn output_read() -> [u8] {
+  next_output.calls.flat_map(call => if call.result is some((output, _)) { output } else { [] })
+}
+
+spec fn output_fed() -> [u8] { Relay.receive.calls.flat_map(call => call.args.output) }
+
 // Waits until the screen has room, and returns some output and whether it's the last.
 fn next_output(service: Service) -> (List<u8>, Bool) {
+  claim Service.read.calls.size + Service.read_leftovers.calls.size == 1
+  claim if result.1 {
+    any Service.read_leftovers returned output { output == result.0 }
+  } else {
+    any Service.read returned output { output == result.0 }
+  }
+
   _ = progressed.wait_until(() => Relay.has_room() or Relay.has_reached(:exited))
   if Relay.has_reached(:exited) { return (service.read_leftovers(), true) }
   (service.read(exit_check_time), false)
@@ -122,6 +148,9 @@ fn next_output(service: Service) -> (List<u8>, Bool) {
 // Logs the output, and then gives it to the session. While the log can't be written the service is
 // kept waiting, so that nothing is lost. The log is only given up if the relay is told to quit.
 fn pass_on(output: [u8], edit transcript: Transcript) {
+  claim transcript.added == old transcript.added + output_fed()
+  claim if transcript.failure is none { output_fed() == output }
+
   loop {
     transcript.add(output) catch e {
       Relay.set_alarm("Output is held until the log can be written, or :quit. {e}")
@@ -139,7 +168,7 @@ fn pass_on(output: [u8], edit transcript: Transcript) {
 // Ctrl-C waiting.
 fn feed_session(output: [u8]) {
   // The session gets just these bytes, each once and in order.
-  claim Relay.receive.calls.flat_map(call => call.args.output) == output
+  claim output_fed() == output
 
   now = Clock.monotonic()
   for batch in output.chunks(batch_size) {
@@ -195,8 +224,30 @@ fn track_size(service: Service, screen: terminal.Screen) {
 // Frames are still made after the terminal is lost, so that the service is never left waiting for
 // it.
 fn paint() {
+  // Each frame is written once, before the next is made, and so is the closing one, unless the
+  // terminal is lost.
+  claim before write_to_terminal(text) {
+    write_to_terminal.calls.size + 1 == Relay.draw.calls.size + Relay.close.calls.size
+      and if Relay.close called {
+        last Relay.close returned frame and frame == text
+      } else {
+        last Relay.draw returned frame and frame == text
+      }
+  }
+
+  claim write_to_terminal returned false
+    or (Relay.close.calls.size == 1 and write_to_terminal.calls.size == Relay.draw.calls.size + 1)
+
+  claim before Relay.close(_) { Relay.has_reached(:drained) returned true }
+
   var has_terminal = true
   while not Relay.has_reached(:drained) {
+    invariant if has_terminal {
+      write_to_terminal.calls.size == Relay.draw.calls.size
+    } else {
+      write_to_terminal returned false
+    }
+
     frame = Relay.draw(Clock.monotonic())
     if has_terminal { has_terminal = write_to_terminal(frame) }
     if not has_terminal { Relay.abandon() }
@@ -209,6 +260,8 @@ fn paint() {
 
 // Waits for as long as the terminal takes, unless the relay has been abandoned.
 fn write_to_terminal(text: Str) -> Bool {
+  claim if result { io.write_stdout(text) returned _ }
+
   tasks.cancel_when(
     () => io.write_stdout(text),
     () => {
@@ -223,6 +276,8 @@ fn write_to_terminal(text: Str) -> Bool {
 }
 
 fn State.receive(edit self, output: [u8], now: MonotonicTime) {
+  claim Session.receive(_, output) called and Session.receive.calls.size == 1
+
   @session.receive(output, now)
   @redraw()
 }
@@ -254,12 +309,19 @@ fn State.set_alarm(edit self, take alarm: Text?) {
 }
 
 fn State.draw(edit self, now: MonotonicTime) -> Text {
+  claim Session.draw.calls.size == 1 and (any Session.draw returned frame { frame == result })
+
   @has_changed = false
   progressed.wake_all()
   @session.draw(now)
 }
 
-fn State.close(edit self, now: MonotonicTime) -> Text { @session.close(now) }
+fn State.close(edit self, now: MonotonicTime) -> Text {
+  claim Session.close.calls.size == 1 and (any Session.close returned frame { frame == result })
+
+  @session.close(now)
+}
+
 fn State.has_room(self) -> Bool { @session.has_room() }
 fn State.is_stale(self) -> Bool { @has_changed }
 fn State.has_reached(self, stage: Stage) -> Bool { Int(@stage) >= Int(stage) }

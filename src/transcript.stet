@@ -7,6 +7,7 @@ pub type Transcript {
   file: io.File,
   end: Size,
   pub readonly failure: Text? = none,  // Why the log is incomplete, if it is.
+  pub readonly added: ProofOnly<List<u8>> = proof_only([]),
 }
 
 // Adds to the file if it's already there. Fails as busy if another relay is writing it.
@@ -23,6 +24,7 @@ pub fn Transcript.name(self) -> Str { @file.name }
 pub fn Transcript.add(edit self, bytes: [u8]) {
   claim if succeeds { io.File.write_at(_, old @end, bytes) returned _ }
   claim @end == old @end + if succeeds { bytes.size } else { 0 }
+  claim @added == if succeeds { old @added + bytes } else { old @added }
 
   file = @file
   end = @end
@@ -30,6 +32,7 @@ pub fn Transcript.add(edit self, bytes: [u8]) {
   // Another thread does the writing, so that a slow disk doesn't hold up the keyboard.
   cores.without_blocking(() => file.write_at(end, bytes))
   @end += bytes.size
+  @added = proof_only(@added + bytes)
 }
 
 pub fn Transcript.sync(self) { @file.sync() }
