@@ -41,11 +41,11 @@ Lines and the screen:
 - The service gets `TERM=dumb`. Its colors and control characters are kept in the log and left off the screen, where a carriage return is a space.
 - A new template's line is bold, and a followed parcel's is yellow. Typed lines and the relay's notes aren't counted or logged.
 - Up to 8 counters are drawn, in a quarter of the screen, with active and large ones first.
-- If the terminal can't keep up with the lines to be shown, the service waits. None is dropped, unless the terminal closes, or stalls for 1 s after a signal.
+- If the terminal can't keep up with the lines to be shown, the service waits. None is dropped, unless the terminal closes, fails a write, or stalls for 1 s after a signal.
 
 Input and ending:
 - A typed line of over 4,095 bytes is refused, since the service's terminal would cut it short.
 - Ctrl-C signals the service's foreground job, and drops input that the relay hasn't sent yet. A service that has turned signal keys off gets the key itself. Ctrl-Z does nothing.
 - `:quit`, a signal or a closed terminal sends the service's process group SIGTERM, and SIGKILL if the service is still running 5 s later.
 - A process that outlives the service is hung up on, as at any terminal. If it runs on, its later output isn't logged.
-- An existing log is added to, and one that another relay is writing is refused. The log is synced when the relay ends, so a power cut may lose its latest part.
+- An existing log is added to, and one that another relay is writing is refused. The log is synced when the relay ends, so a power cut before then may lose its latest part, or leave zeros there.

@@ -139,3 +139,49 @@ test "a second relay is refused the first one's log" {
     expect read_file("log") == "one\n"
   })
 }
+
+// A service that prints half of its output, waits for a command, and prints the rest.
+fn with_two_part_output(scene: fn(Str)) {
+  (first, second) = (scans(1000, 1030) + "belt ja", "mmed\n" + scans(1030, 1060) + "bye")
+  scenarios.run(main, autostart: false, () => {
+    steps: List<ScriptStep> = [:stdout(first), :read_until("go\r"), :stdout(second)]
+    Exec.register("tracker", Script { code: 3, steps })
+    scene(first + second)
+  })
+}
+
+fn start_following() -> HostProcess {
+  flood = start_command("--log log tracker", has_terminal: true)
+  flood.type_text(":follow PK1050\rgo\r")
+  flood
+}
+
+test "whatever fails, the service's own exit code means that nothing was lost" {
+  with_two_part_output(output => simulate(() => {
+    flood = start_following()
+    if flood.wait_for_exit(20m) != 3 { return }
+    expect read_file("log") == output
+
+    // A terminal that fails a write counts as closed, and nothing more is drawn on it.
+    if Stdout.write_unbuffered.calls.any(call => call.result is some(:failed(_))) { return }
+    for text in ["belt jammed", "scan PK1050 at York", "bye", "flood: 62 received"] {
+      expect flood.terminal_output().contains(text)
+    }
+  }))
+}
+
+// A torn power loss can leave zeros in any part that wasn't synced yet, as NOTES.md says.
+test "however it's cut short, the log is the start of the output" {
+  with_two_part_output(output => {
+    simulate(except: [:torn_power_loss], () => _ = start_following().wait_for_exit(20m))
+    expect output.starts_with(read_file("log") else "")
+  })
+}
+
+test "once the relay has ended, a power cut costs the log nothing" {
+  with_two_part_output(output => {
+    expect start_following().wait_for_exit(1m) == 3
+    scenarios.power_loss()
+    expect read_file("log") == output
+  })
+}

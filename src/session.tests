@@ -9,7 +9,7 @@ type Desk { session: Session, pane: tui.Pane, now: MonotonicTime = start }
 fn Desk.new(columns: tui.Dimension = 60, rows: tui.Dimension = 16) -> Desk {
   Desk {
     session: Session.new((columns, rows), :plain, start),
-    pane: tui.Pane.new(columns, rows, 0),
+    pane: tui.Pane.new(columns, rows, 5000),
   }
 }
 
@@ -41,6 +41,15 @@ test "a half-typed command outlasts a flood, and whatever else is printed" (nois
   expect desk.look().lines().get(15) == "> status"
   expect desk.pane.frame(0).cursor == (7, 15)
   expect desk.session.unsent.is_empty()
+}
+
+test "the service can't reach the terminal with an 8-bit control character" {
+  var desk = Desk.new()
+  desk.session.receive("a\u{9b}2J\u{85}\u{90}\n".repeat(4) + "b\u{9b}2J", desk.now)
+  desk.type_keys(":open 1\r")
+  written = desk.session.draw(desk.now)
+  expect written.contains("last 1 of 1")
+  for c in written.chars { expect not (0x80 <= Int(c) <= 0x9f) }
 }
 
 test "Enter sends the line, Up brings it back, and Ctrl-D ends the input" {
@@ -170,4 +179,61 @@ test "the cursor stays on the last row, whatever is typed or printed at any size
       expect desk.session.screen.columns <= 4  // There may be no room for it.
     }
   }
+}
+
+// Ends the session, and returns all that's left on the terminal, with no spaces or line breaks.
+fn Desk.close(edit self) -> Text {
+  _ = @pane.push(@session.close(@now))
+  rows = List.filled_by(@pane.lines_scrolled + @pane.rows, number => @pane.row(number))
+  rows.flat_map(runs => runs.map(run => run.text)).join("").replace(" ", "").replace("\n", "")
+}
+
+type Happening = lines(count: u8, width: u8, cut: u8) | keys(Keys) | command | interrupt | frame
+
+test "each line ends up either whole on the terminal or in a counter, just once" (
+  happenings: List<Happening>,
+) {
+  var desk = Desk.new(columns: 20, rows: 8), printed = List<Text>()
+  for happening in happenings.first_items(12) {
+    match happening {
+      :lines(count, width, cut) => for _ in 0..count % 16 {
+        // Some are narrower than the terminal, some fill a row exactly, and some wrap.
+        line = "scan PK{printed.size} at {"x".repeat(Int(width) % 12)}."
+        at = Int(cut) % line.size
+        desk.session.receive(line[..at], desk.now)
+        if cut % 2 == 1 { _ = desk.look() }
+        desk.session.receive("{line[at..]}\n", desk.now)
+        printed.push(line)
+      }
+      :keys(keys) => desk.type_keys(keys.text)
+      :command => desk.type_keys("status\r")
+      :interrupt => desk.type_keys("\x03")
+      :frame => _ = desk.look()
+    }
+
+    desk.now += 600ms
+  }
+
+  terminal = desk.close()
+  folder = desk.session.folder
+  folded = folder.counters.flat_map(counter => counter.latest.map(line => line))
+  for line in printed {
+    expect terminal.count(line.replace(" ", "")) + folded.count(each => each == line) == 1
+  }
+
+  expect terminal.ends_with(
+    "flood:{printed.size}received={printed.size - folded.size}shown+{folded.size}folded"
+  )
+}
+
+test "every part of a long line reaches the terminal, in order" {
+  var desk = Desk.new(columns: 200)
+  line = List.filled_by(25_000, n => "{n},").join("")
+  for bytes in "{line}\n".bytes.chunks(50_000) {
+    desk.session.receive(bytes, desk.now)
+    _ = desk.look()
+  }
+
+  expect line.size > 2 * 65_536
+  expect desk.close() == "{line}flood:1received=1shown+0folded"
 }

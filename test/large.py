@@ -1,6 +1,6 @@
 #!/usr/bin/env python3
 """Large and odd output is counted and logged exactly, in bounded memory."""
-import random, time
+import random, re, time
 from harness import Relay
 
 
@@ -39,7 +39,9 @@ shown, drawn = check("an hour of scans", an_hour_of_scans(), typed=b":follow PK0
 assert shown < 100 and drawn.count("parcel=PK04242 ") == 40 and "status=DAMAGED" in drawn
 
 random.seed(1)
-check("a line that never ends", [b"x" * 10_000_000])
+_, drawn = check("a line that never ends", [b"x" * 10_000_000])
+# The short runs are the unfinished part, which is drawn again in each frame.
+assert sum(len(part) for part in re.findall("x{1000,}", drawn)) == 10_000_000
 check("the widest lines", (b"a " * (32_768 - n) + b"\n" for n in range(100)))
 check("binary data", [random.randbytes(3_000_000)])
 check("thousands of counters", (f"{word(n)}= x\n".encode() * 5 for n in range(5000)))
