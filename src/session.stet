@@ -101,19 +101,6 @@ table style_for(reason: folding.Reason) -> tui.Style {
 }
 
 pub fn Session.press(edit self, event: tui.Event, now: MonotonicTime) {
-  match event {
-    :key(:enter, _) | :key(:char('j'), :ctrl) => @submit(now)
-    :key(:char('d'), :ctrl) if @editor.text().is_empty() => @unsent.push(end_of_input)
-    :key(:char('l'), :ctrl) => @screen.resize((@screen.columns, @screen.rows))
-    :key(:escape, _) => @viewer = none
-    :key(:page_up, _) => @page_up()
-    :key(:page_down, _) => @page_down()
-    :key(:tab, :plain) => _ = @editor.handle_event(:paste("\t"))
-    else => _ = @editor.handle_event(event)
-  }
-}
-
-fn Session.submit(edit self, now: MonotonicTime) {
   // :follow follows its parcel, and a parcel is only dropped by an :unfollow of it, or of all.
   claim every commands.parse returned request {
     if request is :follow(parcel) { @folder.follows(parcel) }
@@ -127,6 +114,19 @@ fn Session.submit(edit self, now: MonotonicTime) {
     }
   }
 
+  match event {
+    :key(:enter, _) | :key(:char('j'), :ctrl) => @submit(now)
+    :key(:char('d'), :ctrl) if @editor.text().is_empty() => @unsent.push(end_of_input)
+    :key(:char('l'), :ctrl) => @screen.resize((@screen.columns, @screen.rows))
+    :key(:escape, _) => @viewer = none
+    :key(:page_up, _) => @page_up()
+    :key(:page_down, _) => @page_down()
+    :key(:tab, :plain) => _ = @editor.handle_event(:paste("\t"))
+    else => _ = @editor.handle_event(event)
+  }
+}
+
+fn Session.submit(edit self, now: MonotonicTime) {
   if @editor.text().size > max_typed_bytes {
     return @note("a terminal takes only {max_typed_bytes.with_commas()} bytes in a line")
   }
