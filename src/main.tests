@@ -123,6 +123,15 @@ test "a full disk holds the output until there's room, and loses none" {
   })
 }
 
+test "Ctrl-C reaches the service while a full disk holds its output" {
+  with_full_disk(flood => {
+    flood.type_text("\x03")
+
+    // A scripted service has no foreground job to signal, so it gets the key itself.
+    expect becomes_true(10ms, () => Exec.stdin_of(0) == "\x03")
+  })
+}
+
 test "quitting with a full disk says that the log is incomplete" {
   with_full_disk(flood => {
     flood.type_text(":quit\r")

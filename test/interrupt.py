@@ -24,6 +24,12 @@ FOLDED = "scan PK{n} at York"
 UNIQUE = "{str(n).translate(dict(zip(range(48, 58), range(97, 107))))}= x"
 
 
+def is_log_still():
+    size = os.path.getsize("log")
+    time.sleep(0.5)
+    return os.path.getsize("log") == size
+
+
 def check(name, line, is_terminal_stalled=False, typed_ahead=b""):
     with Relay(python(SERVICE.replace("{LINE}", line))) as relay:
         relay.read_until(lambda: os.path.exists("ready"), "the service")
@@ -31,6 +37,8 @@ def check(name, line, is_terminal_stalled=False, typed_ahead=b""):
         wait = wait_for if is_terminal_stalled else relay.read_until
         flood_ends = time.monotonic() + 2
         wait(lambda: time.monotonic() > flood_ends, "the flood")
+        if is_terminal_stalled:  # The service is kept waiting, so that lines don't pile up.
+            wait_for(is_log_still, "the output to be held", seconds=10)
 
         pressed = time.monotonic()
         relay.type(b"\x03")
@@ -58,6 +66,12 @@ with Relay(python("import os, tty; tty.setraw(0); print('raw'); print(os.read(0,
     relay.expect("raw")
     relay.type(b"\x03")
     assert relay.finish() == 0 and relay.log() == b"raw\nb'\\x03'\n"
+
+# Ctrl-\ sends SIGQUIT.
+with Relay(["sh", "-c", "ulimit -c 0; echo started; exec sleep 100"]) as relay:
+    relay.expect("started")
+    relay.type(b"\x1c")
+    assert relay.finish() == 128 + 3
 
 # In a shell, it's the running job that's interrupted.
 with Relay(["sh", "-mc", "trap : INT; sh -c 'echo started; exec sleep 100'; echo job $?"]) as relay:
