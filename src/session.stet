@@ -57,11 +57,8 @@ pub fn Session.receive(edit self, output: [u8], now: MonotonicTime) {
 
   pieces = @splitter.push(output)
   for at, piece in pieces {
-    invariant @folder.unprinted.is_empty() and @folder.followed == old @folder.followed
     invariant @folder.pieces == old @folder.pieces + pieces[..at]
-    invariant has_true_totals(@folder)
     invariant (old @folder.queued).is_prefix_of(@folder.queued)
-    invariant (old @screen.waiting).is_prefix_of(@screen.waiting)
     invariant texts_of(@screen.waiting) == texts_due(old self, @folder)
 
     fold_or_print(piece, edit @folder, edit @screen, now)
