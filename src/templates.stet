@@ -77,7 +77,7 @@ spec fn Values.has_only(self, text: Str) -> Bool {
 
 pub fn Template.new(line: [Word], now: MonotonicTime) -> Template {
   claim result.first_words() == line.map(word => word.text)
-  claim every slot in result.slots { not slot.has_varied }
+  claim every at, slot in result.slots { slot.kind == line[at].kind and not slot.has_varied }
 
   var slots =
     line.map(word => Slot { first: word.text, kind: word.kind, follows_space: word.follows_space })
@@ -123,6 +123,7 @@ pub fn Template.learn(edit self, line: [Word], now: MonotonicTime) {
   require line.size == @slots.size
 
   claim @first_words() == (old self).first_words()
+  claim every at, slot in @slots { slot.kind == (old @slots)[at].kind }
   claim if (old self).fits(line) { @fits(line) }
 
   // A place only counts as varying once a line has had another word there.
