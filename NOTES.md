@@ -4,7 +4,7 @@
 
 - **Should a full disk stop the service or cost the log?** The spec wants the complete output, so the
   service is kept waiting, under a red warning, and the write is tried again each second. Only
-  `:quit` or a signal gives the log up.
+  `:quit` or a signal gives the log up, and later output is then neither shown nor counted.
 - **Should opening a counter or following a parcel reach back through the whole log?** Today a counter
   shows its last 200 lines, and following starts from the command. The rest is in the log.
 - **Does the service ask for passwords?** Its terminal's echo is always off, so that typing doesn't mix
@@ -32,7 +32,7 @@ Folding:
 - A line is folded only if its template is common, and so is each of its words in its place.
 - Any value is common in a place that varies freely: one that has held 2 times of day, 9 words with digits, or 17 other words that were all seen within 10 s.
 - For 1 s after a line or Ctrl-C is sent, nothing new becomes common. So a reply is only sure to be shown whole if it all comes within that second, and isn't like lines that are being folded already. One with the flood's own shape is folded, and a later one is learned like any output: 30 numbered rows show as 9.
-- A line names a parcel if it has that text anywhere, ignoring ASCII case. Several can be followed at once.
+- A line names a parcel if it has that text anywhere outside an escape sequence, ignoring ASCII case. Several can be followed at once.
 - A counter keeps its number and is never dropped. Of the templates with no counter, the stalest are forgotten beyond 1,000, or 100,000 words.
 
 Lines and the screen:

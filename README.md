@@ -41,17 +41,45 @@ any other failure, such as no terminal or an incomplete log.
 
 ## What's proved, and what's tested
 
-Proved, of the code that decides what to fold (src/folding.stet):
-- Each line is counted once, and lines shown plus the counters' totals always equal lines received.
-- A line that fits no template is queued to be shown, and so is every line that starts a template.
-- A line that has a followed parcel's number in it, ignoring ASCII case, is queued to be shown.
+The proofs follow the output from each read of the service's terminal to each write to yours. They're
+about calls that return, so they don't rule out a panic or a hang, and they take Stet's libraries as
+given. Some indexes and sums are checked at run time.
 
-Also proved: output is only shown or folded after a write of those bytes to the log has succeeded.
+**Counting.** It's proved that:
+- Every byte that's read is logged, and then cut into lines, once and in order, unless the log has been
+  given up. Nothing is shown or folded until its write to the log has succeeded.
+- Each line is counted once, and lines shown plus the counters' totals always equal lines received. The
+  closing total is the number of lines in that output, even if the last has no line feed.
+- A folded line adds one to just one counter, whose template it fits, and joins that counter's last 200
+  lines. A shown line adds to none.
+- Each line that isn't folded, and each part of a long line, is handed to the drawing library for the
+  next frame, in order. Each frame is written, unless the terminal has been lost.
 
-Only tested:
-- Cutting the output into lines, removing its escape sequences, and which lines fit which template.
-- That routine lines do get folded, and rare ones don't.
-- That queued lines reach the screen, that the input line stays put, and the commands above.
-- That the log is complete after Ctrl-C, a signal, a hangup or a full disk.
-- That Ctrl-C is prompt. On a real pseudo-terminal it took under 5 ms with a million lines a second,
-  a stalled terminal or unread input, and 0.25 s just after opening a counter of 60 KB lines.
+It's only tested that all of the service's output gets read, that removing a line's escape sequences
+leaves the rest of it, and that a frame's bytes put those lines on the screen.
+
+**New messages.** It's proved that:
+- A line that fits no template is shown, where fitting is the first rule on folding in NOTES.md.
+- The line that starts a template is shown, even if a stale template is forgotten to make room for it.
+- A folded line has its template's own word in every place where that template has never varied.
+
+It's only tested how a line is split into words, labels and numbers, which template wins when several
+fit, and what counts as common: that routine lines do get folded, and rare values don't. Drawn sessions
+of look-alike messages compare that with a plain model. NOTES.md says when a reply may be folded.
+
+**Followed parcels.** It's proved that:
+- `:follow` follows its parcel until an `:unfollow` of that parcel, or of all. Unfollowing one leaves the
+  others.
+- A line whose text has a followed parcel's number in it, ignoring ASCII case, is shown.
+
+Turning your keys into those commands is only tested.
+
+**Ctrl-C** is only tested. On a real pseudo-terminal it took under 5 ms with a million lines a second,
+a stalled terminal or unread input. With 20,000 counters, or while paging a counter of 60 KB lines, it
+took about 10 ms, and 30 ms at worst. The delay still grows with the number of counters.
+
+**Typing.** It's proved that the service's output never changes what you've typed. That the input line
+stays put is only tested, and so are the other commands, and how the counters and totals are drawn.
+
+**The log** is only tested to be complete after Ctrl-C, a signal, a hangup or a full disk, and under
+simulated faults, whenever the relay ends with the service's own exit code.
