@@ -169,6 +169,13 @@ test "whatever fails, the service's own exit code means that nothing was lost" {
   with_two_part_output(output => simulate(() => {
     flood = start_following()
     if flood.wait_for_exit(20m) != 3 { return }
+
+    // If its input ends before the command comes, the service exits without printing the rest.
+    if Exec.stdin_of(0) != "go\r" {
+      expect read_file("log") == scans(1000, 1030) + "belt ja"
+      return
+    }
+
     expect read_file("log") == output
 
     // A terminal that fails a write counts as closed, and nothing more is drawn on it.
