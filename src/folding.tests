@@ -44,6 +44,29 @@ test "an odd word with a digit isn't noticed where numbers vary freely" {
   expect folder.feed("scan {each("E500_TIMEOUT", "error2=")} at York status ok") is none
 }
 
+// A different word for each number, with no digit in it.
+fn word_for(n: Int) -> Text {
+  "{n}".bytes.map(digit => "{Char(digit - '0' + 'a')}").join("")
+}
+
+// Feeds a flood of five lines a second, and moves the time on.
+fn Folder.flood_for(edit self, time: Duration, edit now: Duration, line: fn(Int) -> Text) {
+  for _ in 0..time.ms() / 200 {
+    _ = @feed(line(now.ms()), after: now)
+    now += 200ms
+  }
+}
+
+test "a burst of messages at startup doesn't hide a new one a minute later" {
+  var folder = Folder.new(), now = 0s
+  for n in 0..20 {
+    _ = folder.feed("INFO [main] {word_for(n)} {word_for(n + 50)}")
+  }
+
+  folder.flood_for(1m, edit now, _ => "INFO [main] scan ok")
+  expect folder.feed("INFO [main] database corrupted", after: now) is not none
+}
+
 test "a message that comes once a minute is always shown" {
   var folder = Folder.new()
   for minute in 0..100 {
@@ -99,11 +122,7 @@ test "a long line is shown in all its parts, and counts once" {
 
 test "one-off messages push out only each other" {
   var folder = flooded()
-  for n in 0..1100 {
-    label = "{n}".bytes.map(digit => "{Char(digit - '0' + 'a')}").join("")
-    expect folder.feed("{label}= x") == :new_template
-  }
-
+  for n in 0..1100 { expect folder.feed("{word_for(n)}= x") == :new_template }
   expect folder.candidates.size == 1000
   expect folder.feed(scan(1)) is none
 
