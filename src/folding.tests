@@ -67,6 +67,27 @@ test "a burst of messages at startup doesn't hide a new one a minute later" {
   expect folder.feed("INFO [main] database corrupted", after: now) is not none
 }
 
+// Lines like the flood's, whose last two words run through so many values.
+type Burst { lines: u8, subjects: u8, states: u8, pause_tenths: u8 }
+
+test "whatever came before, a new word stands out in a flood that has been steady" (
+  bursts: List<Burst>,
+) {
+  var folder = Folder.new(), now = 0s
+  for burst in bursts.first_items(5) {
+    for n in 0..Int(burst.lines) {
+      (subject, state) = (n % (Int(burst.subjects) + 1), n % (Int(burst.states) + 1))
+      _ = folder.feed("INFO [main] {word_for(subject)} {word_for(state)}", after: now)
+    }
+
+    now += 100ms * Int(burst.pause_tenths)
+  }
+
+  folder.flood_for(21s, edit now, _ => "INFO [main] a a")
+  expect folder.feed("INFO [main] a a", after: now) is none
+  expect folder.feed("INFO [main] {each("a NEW", "NEW a", "NEW NEW")}", after: now) is not none
+}
+
 test "a message that comes once a minute is always shown" {
   var folder = Folder.new()
   for minute in 0..100 {
