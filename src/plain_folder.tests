@@ -55,14 +55,26 @@ fn Group.score(self, words: [Text]) -> Int? {
 
 fn Group.is_routine(self, sighting: Sighting) -> Bool {
   for at, word in sighting.words {
-    numbers = Set.of(@learned.map(seen => seen.words[at]).filter(each => has_digit(each)))
-    if has_digit(word) and numbers.size >= 9 { continue }
+    if has_digit(word) and @varies_freely(at, sighting.time) { continue }
     if not is_common(@learned.filter(seen => seen.words[at] == word), sighting.time) {
       return false
     }
   }
 
   is_common(@learned, sighting.time)
+}
+
+// Whether the place has lately held a number that isn't one of its first 8.
+fn Group.varies_freely(self, at: Size, now: Duration) -> Bool {
+  var listed = Set<Text>()
+  for seen in @learned {
+    word = seen.words[at]
+    if not has_digit(word) { continue }
+    if listed.size < 8 { _ = listed.add(word) }
+    if not listed.has(word) and now - seen.time <= 10s { return true }
+  }
+
+  false
 }
 
 fn is_common(sightings: [Sighting], now: Duration) -> Bool {

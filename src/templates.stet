@@ -7,8 +7,8 @@ import ./words { Word }
 pub const sightings_to_be_common = 3
 pub const quiet_time = 10s
 
-// A place varies freely once it has held more different values than these. A time does as soon as
-// it changes.
+// A place lists this many different values, or just one time of day. It varies freely for as long
+// as it keeps holding others.
 const max_usual_numbers = 8
 const max_usual_words = 16
 
@@ -23,12 +23,16 @@ type Slot {
   kind: words.Kind,
   follows_space: Bool,
   has_varied: Bool = false,
-  numbers: Values = :usual([]),
-  plain_words: Values = :usual([]),
+  numbers: Values = Values {},
+  plain_words: Values = Values {},
 }
   claim @has_varied or (@numbers.has_only(@first) and @plain_words.has_only(@first))
 
-type Values = usual(List<Value>) | anything
+type Values {
+  listed: List<Value> = [],
+  last_overflow: MonotonicTime? = none,  // When a value last found no room in the list.
+}
+
 type Value { text: Text, streak: Streak, was_common: Bool = false }
 
 // A run of sightings with no quiet time between them.
@@ -72,7 +76,7 @@ pub spec fn Template.fixed_words_match(self, line: [Word]) -> Bool {
 pub spec fn Template.first_words(self) -> [Text] { @slots.map(slot => slot.first) }
 
 spec fn Values.has_only(self, text: Str) -> Bool {
-  self is :usual(values) and (every value in values { value.text == text })
+  @last_overflow is none and (every value in @listed { value.text == text })
 }
 
 pub fn Template.new(line: [Word], now: MonotonicTime) -> Template {
@@ -153,8 +157,9 @@ pub fn Template.pattern(self) -> Text {
 // Rare values are left out, since their lines were shown and aren't in the counter.
 fn Slot.pattern(self) -> Text {
   if not @has_varied { return @first }
-  (:usual(numbers), :usual(plain_words)) = (@numbers, @plain_words) else return "*"
-  listed = (numbers + plain_words).filter(value => value.was_common).map(value => value.text)
+  if @numbers.last_overflow is not none or @plain_words.last_overflow is not none { return "*" }
+  values = @numbers.listed + @plain_words.listed
+  listed = values.filter(value => value.was_common).map(value => value.text)
   if listed.is_empty() or listed.size > max_listed_values { return "*" }
   if listed is [only] { only } else { "\{{listed.join("|")}}" }
 }
@@ -180,28 +185,27 @@ fn Slot.learn(edit self, word: Word, now: MonotonicTime) {
 }
 
 fn Values.is_common(self, text: Str, now: MonotonicTime) -> Bool {
-  :usual(values) = self else return true
-  values.any(value => value.text == text and value.streak.is_common(now))
+  @varies_freely(now) or @listed.any(value => value.text == text and value.streak.is_common(now))
+}
+
+fn Values.varies_freely(self, now: MonotonicTime) -> Bool {
+  @last_overflow is some(time) and now - time <= quiet_time
 }
 
 fn Values.learn(edit self, text: Str, now: MonotonicTime, max_values: Size) {
-  if edit self is :usual(values) {
-    if values.find_where(value => value.text == text) is some(at) {
-      edit value = values[at]
-      value.streak.extend(now)
-      if value.streak.is_common(now) { value.was_common = true }
-    } else if values.size < max_values {
-      values.push(Value { text, streak: Streak.new(now) })
-    } else {
-      self = :anything
-    }
+  if @listed.find_where(value => value.text == text) is some(at) {
+    edit value = @listed[at]
+    value.streak.extend(now)
+    if value.streak.is_common(now) { value.was_common = true }
+  } else if @listed.size < max_values {
+    @listed.push(Value { text, streak: Streak.new(now) })
+  } else {
+    @last_overflow = now
   }
 }
 
 fn Values.forget_quiet_if_full(edit self, now: MonotonicTime) {
-  if edit self is :usual(values) and values.size == max_usual_words {
-    values.retain(value => not value.streak.is_quiet(now))
-  }
+  if @listed.size == max_usual_words { @listed.retain(value => not value.streak.is_quiet(now)) }
 }
 
 fn Streak.new(now: MonotonicTime) -> Streak { Streak { count: 1, last: now } }
