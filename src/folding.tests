@@ -88,6 +88,16 @@ test "whatever came before, a new word stands out in a flood that has been stead
   expect folder.feed("INFO [main] {each("a NEW", "NEW a", "NEW NEW")}", after: now) is not none
 }
 
+test "a new status code is shown, even after nine rare ones that came a minute apart" {
+  var folder = Folder.new(), now = 0s
+  for code in 400..409 {
+    folder.flood_for(1m, edit now, n => "scan PK{n} status=200")
+    expect folder.feed("scan PK1 status={code}", after: now) is not none
+  }
+
+  expect folder.feed("scan PK1 status=500", after: now + 5s) is not none
+}
+
 test "a message that comes once a minute is always shown" {
   var folder = Folder.new()
   for minute in 0..100 {
