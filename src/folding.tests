@@ -98,6 +98,35 @@ test "a new status code is shown, even after nine rare ones that came a minute a
   expect folder.feed("scan PK1 status=500", after: now + 5s) is not none
 }
 
+// Up to seven lines, each with a value that has never been seen.
+type Incident { lines: u8, has_digits: Bool }
+
+test "a steady value's rare rivals are all shown, however many incidents there have been" (
+  incidents: List<Incident>,
+) {
+  usual = each("200", "ok")
+  var folder = Folder.new(), now = 0s, code = 300
+  for incident in incidents.first_items(12) {
+    folder.flood_for(11s, edit now, n => "scan PK{n} status={usual}")
+    for _ in 0..incident.lines % 8 {
+      code += 1
+      value = if incident.has_digits { "{code}" } else { word_for(code) }
+      expect folder.feed("scan PK1 status={value}", after: now) is not none
+    }
+
+    expect folder.feed("scan PK1 status={usual}", after: now) is none
+  }
+}
+
+test "a number that moves on slowly comes to vary freely, even if the last one lingers" {
+  var folder = Folder.new(), now = 0s
+  for batch in 1..20 {
+    shown = folder.shown
+    folder.flood_for(30s, edit now, ms => "batch {batch - Int(ms % 30_000 == 200)} is open")
+    if batch > 9 { expect folder.shown == shown }
+  }
+}
+
 test "a message that comes once a minute is always shown" {
   var folder = Folder.new()
   for minute in 0..100 {
