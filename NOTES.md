@@ -31,7 +31,7 @@ Folding:
 - Something is common once it has been seen three times with no gap of over 10 s, and until there is one.
 - A line is folded only if its template is common, and so is each of its words in its place.
 - A place lists up to 8 numbers (words with a digit) and 16 other words. It has no room for a time of day beside another number. Any value of that kind is common while the place varies freely, which is for 10 s after a value finds no room.
-- A full list of other words forgets those that haven't been seen for 10 s.
+- A full list forgets the values that haven't been seen for 10 s. But it forgets a number only if an earlier one, or a word without a digit, is still common there. A value's sightings count from when it's listed.
 - For 1 s after a line or Ctrl-C is sent, nothing new becomes common. So a reply is only sure to be shown whole if it all comes within that second, and isn't like lines that are being folded already. One with the flood's own shape is folded, and a later one is learned like any output: 30 numbered rows show as 9.
 - A line names a parcel if it has that text anywhere outside an escape sequence, ignoring ASCII case. Several can be followed at once.
 - A counter keeps its number and is never dropped. Of the templates with no counter, the stalest are forgotten beyond 1,000, or 100,000 words.

@@ -54,32 +54,56 @@ fn Group.score(self, words: [Text]) -> Int? {
 }
 
 fn Group.is_routine(self, sighting: Sighting) -> Bool {
+  now = sighting.time
   for at, word in sighting.words {
-    if has_digit(word) and @varies_freely(at, sighting.time) { continue }
-    if not is_common(@learned.filter(seen => seen.words[at] == word), sighting.time) {
-      return false
+    history = @learned.map(seen => (seen.words[at], seen.time))
+    is_usual = if has_digit(word) {
+      is_usual_number(word, history, now)
+    } else {
+      is_common(history.filter(seen => seen.0 == word).map(seen => seen.1), now)
+    }
+
+    if not is_usual { return false }
+  }
+
+  is_common(@learned.map(seen => seen.time), now)
+}
+
+// Goes through all that a place has held, and when, to work out its list of 8 numbers.
+fn is_usual_number(number: Str, history: [(Text, Duration)], now: Duration) -> Bool {
+  var listed = Map<Text, List<Duration>>(), plain = Map<Text, List<Duration>>()
+  for (word, time) in history {
+    if not has_digit(word) {
+      plain.get_or_insert(word, []).push(time)
+      continue
+    }
+
+    if listed.size == 8 {
+      steady = if plain.any((_, times) => is_common(times, time)) {
+        0
+      } else {
+        listed.values().find_where(times => is_common(times, time)) else 8
+      }
+
+      numbers = listed.keys()
+      listed.retain(
+        (each, times) => numbers[..steady].has(each) or time - times[times.size - 1] <= 10s
+      )
+    }
+
+    if listed.size < 8 or listed.has(word) {
+      listed.get_or_insert(word, []).push(time)
+    } else if now - time <= 10s {
+      return true
     }
   }
 
-  is_common(@learned, sighting.time)
+  listed.get(number) is some(times) and is_common(times, now)
 }
 
-// Whether the place has lately held a number that isn't one of its first 8.
-fn Group.varies_freely(self, at: Size, now: Duration) -> Bool {
-  var listed = Set<Text>()
-  for seen in @learned {
-    word = seen.words[at]
-    if not has_digit(word) { continue }
-    if listed.size < 8 { _ = listed.add(word) }
-    if not listed.has(word) and now - seen.time <= 10s { return true }
-  }
-
-  false
-}
-
-fn is_common(sightings: [Sighting], now: Duration) -> Bool {
-  [a, b, c] = sightings.last_items(3) else return false
-  b.time - a.time <= 10s and c.time - b.time <= 10s and now - c.time <= 10s
+fn is_common(times: [Duration], now: Duration) -> Bool {
+  [a, b, c] = times.last_items(3) else return false
+  b - a <= 10s and c - b <= 10s and now - c <= 10s
 }
 
 fn has_digit(word: Str) -> Bool { word.bytes.any(byte => byte.is_digit()) }

@@ -172,13 +172,13 @@ fn Slot.is_common(self, word: Word, now: MonotonicTime) -> Bool {
   }
 }
 
+// Rare values are forgotten, or a day's worth would add up to a place where anything goes.
 fn Slot.learn(edit self, word: Word, now: MonotonicTime) {
   if word.text != @first { @has_varied = true }
   if word.kind is :number {
+    @numbers.forget_outlasted_if_full(@plain_words, now)
     @numbers.learn(word.text, now, if word.is_time() { 1 } else { max_usual_numbers })
   } else {
-    // Otherwise a day's worth of rare statuses would add up to a place where anything goes. Numbers
-    // do add up, since a clock or a serial number may change slowly.
     @plain_words.forget_quiet_if_full(now)
     @plain_words.learn(word.text, now, max_usual_words)
   }
@@ -206,6 +206,17 @@ fn Values.learn(edit self, text: Str, now: MonotonicTime, max_values: Size) {
 
 fn Values.forget_quiet_if_full(edit self, now: MonotonicTime) {
   if @listed.size == max_usual_words { @listed.retain(value => not value.streak.is_quiet(now)) }
+}
+
+// A quiet number is forgotten only if an earlier one or a plain word is still common, as 200 or
+// `ok` is after a 404. So a serial number that moves on slowly does come to vary freely.
+fn Values.forget_outlasted_if_full(edit self, plain_words: Values, now: MonotonicTime) {
+  if @listed.size < max_usual_numbers { return }
+  var is_outlasted = plain_words.listed.any(value => value.streak.is_common(now))
+  @listed.retain(value => {
+    if value.streak.is_common(now) { is_outlasted = true }
+    not (is_outlasted and value.streak.is_quiet(now))
+  })
 }
 
 fn Streak.new(now: MonotonicTime) -> Streak { Streak { count: 1, last: now } }
