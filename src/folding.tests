@@ -39,9 +39,15 @@ test "new messages and odd values are shown in the middle of a flood" {
   expect folder.feed(scan(8)) is none
 }
 
-test "an odd word with a digit isn't noticed where numbers vary freely" {
+test "an odd word with a digit is shown where numbers vary freely" {
   var folder = flooded()
-  expect folder.feed("scan {each("E500_TIMEOUT", "error2=")} at York status ok") is none
+  expect folder.feed("scan {each("E500_TIMEOUT", "error2=")} at York status ok") is not none
+}
+
+test "a new message is shown when its verb is joined to the parcel's number" {
+  var folder = Folder.new()
+  for parcel in 1000..1500 { _ = folder.feed("INFO scanned(PK{parcel})") }
+  expect folder.feed("INFO destroyed(PK1500)") is not none
 }
 
 // A different word for each number, with no digit in it.
