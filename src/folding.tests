@@ -50,6 +50,35 @@ test "a new message is shown when its verb is joined to the parcel's number" {
   expect folder.feed("INFO destroyed(PK1500)") is not none
 }
 
+type Id = serial | parcel | clock | hash | uuid
+
+fn Id.written(self, n: Int) -> Text {
+  hex = (n * 2_654_435_761 % (1 << 32)).hex(8)
+  match self {
+    :serial => "{n}"
+    :parcel => "PK{n}"
+    :clock => "12:00:{n.zero_pad(2)}"
+    :hash => "{hex}0"
+    :uuid => "{hex}-{hex[..4]}-4{hex[5..]}"
+  }
+}
+
+test "a new word is shown and the flood is folded, however the word is joined to an id" (
+  id: Id,
+  joint: List<u8>,
+  is_word_first: Bool,
+) {
+  marks = " !#$%&'()*+,-./:;<=>?@[]^_|~"
+  glue = joint.first_items(2).map(n => "{Char(marks[Int(n) % marks.size])}").join("")
+  var folder = Folder.new()
+  for n in 0..60 {
+    word = if n == 40 { "lost" } else if n == 50 { "FATAL" } else { "scanned" }
+    line = if is_word_first { "{word}{glue}{id.written(n)}" } else { "{id.written(n)}{glue}{word}" }
+    is_shown = folder.feed(line) is not none
+    if n >= 9 { expect is_shown == (word != "scanned") }
+  }
+}
+
 // A different word for each number, with no digit in it.
 fn word_for(n: Int) -> Text {
   "{n}".bytes.map(digit => "{Char(digit - '0' + 'a')}").join("")
