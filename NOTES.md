@@ -11,8 +11,10 @@
   with the flood. So the relay can't tell such a prompt, and shows what's typed. It doesn't log it.
 - **Should a reply always be shown whole?** Nothing marks a line as a reply, so one that's slow, or
   looks like the flood, is folded (see Folding). It can be read with `:open`, or in the log.
-- **Is an error code in a parcel number's place a new template?** Today it isn't. In a flood of
-  `scan PK1042 at York`, even the first `scan E500_TIMEOUT at York` is folded, as that word has a digit.
+- **Should the owner be able to name words that are always shown?** Where a place varies freely, an odd
+  value can't be told from one more ordinary one. So even the first `scan PK7 at UNKNOWN` is folded among
+  17 or more depots, as is `E500` among numbers like `1042`, or `17,5,500` among `17,4,200`, which is one
+  word. `:follow UNKNOWN` shows them, for that run.
 
 ## Rules that must always hold
 
@@ -32,6 +34,7 @@ Folding:
 - A line is folded only if its template is common, and so is each of its words in its place.
 - A place lists up to 8 numbers (words with a digit) and 16 other words. It has no room for a time of day beside another number. Any value of that kind is common while the place varies freely, which is for 10 s after a value finds no room.
 - A full list forgets the values that haven't been seen for 10 s. But it forgets a number only if an earlier one, or a word without a digit, is still common there. A value's sightings count from when it's listed.
+- A number's outline has to be common too, by the rules for numbers. That's the word without 0-9, a-f and A-F, so `lost(PK7)` stands out among `scanned(PK6)`.
 - For 1 s after a line or Ctrl-C is sent, nothing new becomes common. So a reply is only sure to be shown whole if it all comes within that second, and isn't like lines that are being folded already. One with the flood's own shape is folded, and a later one is learned like any output: 30 numbered rows show as 9.
 - A line names a parcel if it has that text anywhere outside an escape sequence, ignoring ASCII case. Several can be followed at once.
 - A counter keeps its number and is never dropped. Of the templates with no counter, the stalest are forgotten beyond 1,000, or 100,000 words.

@@ -1,6 +1,7 @@
 // A slow model of the rules on folding in NOTES.md. It keeps every line that it has learned, and
 // shares no code with the real thing. Words have to be separated by spaces. It leaves out times of
-// day, places that hold 17 plain words, and forgetting, which have tests of their own.
+// day, outlines, places that hold 17 plain words, and forgetting templates, which have tests of
+// their own.
 
 pub type PlainFolder { counters: List<Group> = [], others: List<Group> = [] }
 

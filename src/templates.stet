@@ -24,6 +24,7 @@ type Slot {
   follows_space: Bool,
   has_varied: Bool = false,
   numbers: Values = Values {},
+  outlines: Values = Values {},  // Those of the numbers, which may have a message joined to them.
   plain_words: Values = Values {},
 }
   claim @has_varied or (@numbers.has_only(@first) and @plain_words.has_only(@first))
@@ -166,7 +167,7 @@ fn Slot.pattern(self) -> Text {
 
 fn Slot.is_common(self, word: Word, now: MonotonicTime) -> Bool {
   if word.kind is :number {
-    @numbers.is_common(word.text, now)
+    @numbers.is_common(word.text, now) and @outlines.is_common(word.outline(), now)
   } else {
     @plain_words.is_common(word.text, now)
   }
@@ -178,6 +179,8 @@ fn Slot.learn(edit self, word: Word, now: MonotonicTime) {
   if word.kind is :number {
     @numbers.forget_outlasted_if_full(@plain_words, now)
     @numbers.learn(word.text, now, if word.is_time() { 1 } else { max_usual_numbers })
+    @outlines.forget_outlasted_if_full(@plain_words, now)
+    @outlines.learn(word.outline(), now, max_usual_numbers)
   } else {
     @plain_words.forget_quiet_if_full(now)
     @plain_words.learn(word.text, now, max_usual_words)

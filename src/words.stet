@@ -28,6 +28,17 @@ pub fn Word.is_time(self) -> Bool {
   }
 }
 
+// What's left without the digits, such as `lost(PK)`. Hexadecimal ones go too, so that all hashes
+// have one outline.
+pub fn Word.outline(self) -> Text {
+  var outline = ""
+  for c in @text.chars {
+    if c.to_digit(16) is none { outline.push_char(c) }
+  }
+
+  outline
+}
+
 const blanks = ascii_set(" \t")
 const digits = ascii_set("0123456789")
 
