@@ -24,3 +24,19 @@ test "trying again after a full disk neither loses nor repeats a byte" {
   transcript.add("two\n")
   expect io.read_text("log") == "one\ntwo\n"
 }
+
+test "what another program adds to the log isn't written over" {
+  var transcript = Transcript.open("log")
+  transcript.add("one\n")
+  io.open_to_write("log").add("a note\n")
+  transcript.add("two\n")
+  expect io.read_text("log") == "one\na note\ntwo\n"
+}
+
+test "after the log is emptied or removed, it has just what came since" {
+  var transcript = Transcript.open("log")
+  transcript.add("one\n")
+  if each(true, false) { io.open_to_write("log").resize(0) } else { io.remove("log") }
+  transcript.add("two\n")
+  expect io.read_text("log") == "two\n"
+}
