@@ -40,3 +40,25 @@ test "after the log is emptied or removed, it has just what came since" {
   transcript.add("two\n")
   expect io.read_text("log") == "two\n"
 }
+
+type Step = output(List<u8>) | note(List<u8>) | cut(u8) | replace(List<u8>) | remove
+
+test "output goes at the end of the log and changes nothing else, whatever others do to it" (
+  steps: List<Step>,
+) {
+  var transcript = Transcript.open("log")
+  for step in steps.first_items(20) {
+    found = io.read("log") catch io.Error { reason: :missing, .. } { List<u8>() }
+    match step {
+      :output(bytes) => {
+        transcript.add(bytes)
+        expect io.read("log") == found + bytes
+        expect Transcript.open("log") fails io.Error { reason: :busy, .. }
+      }
+      :note(bytes) => io.open_to_write("log").add(bytes)
+      :cut(size) => io.open_to_write("log").resize(min(Int(size), found.size))
+      :replace(bytes) => io.save("log", bytes)
+      :remove => io.remove("log")
+    }
+  }
+}
