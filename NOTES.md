@@ -53,3 +53,4 @@ Input and ending:
 - `:quit`, a signal or a closed terminal sends the service's process group SIGTERM, and SIGKILL if the service is still running 5 s later.
 - A process that outlives the service is hung up on, as at any terminal. If it runs on, its later output isn't logged.
 - An existing log is added to, and one that another relay is writing is refused. The log is synced when the relay ends, so a power cut before then may lose its latest part, or leave zeros there.
+- Output goes at the log's end, even if another program adds to it or empties it. A log that's renamed is still written. One that's removed or replaced is opened again by its name.

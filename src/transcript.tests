@@ -20,9 +20,23 @@ test "trying again after a full disk neither loses nor repeats a byte" {
   transcript.add("one\n")
   Fs.free_bytes = each(0..4)
   expect transcript.add("two\n") fails io.Error { reason: :full, .. }
+  expect transcript.add("two\n") fails io.Error { reason: :full, .. }
   Fs.free_bytes = 100
   transcript.add("two\n")
   expect io.read_text("log") == "one\ntwo\n"
+}
+
+test "if the log changes while the disk is full, the held bytes are written whole" {
+  var transcript = Transcript.open("log")
+  transcript.add("one\n")
+  Fs.free_bytes = each(0..4)
+  expect transcript.add("two\n") fails io.Error { reason: :full, .. }
+  Fs.free_bytes = 100
+  other = io.open_to_write("log")
+  if each(true, false) { other.resize(0) } else { other.add("!") }
+  found = io.read_text("log")
+  transcript.add("two\n")
+  expect io.read_text("log") == found + "two\n"
 }
 
 test "what another program adds to the log isn't written over" {
