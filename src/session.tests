@@ -69,6 +69,15 @@ test "Ctrl-C drops what was typed ahead, and is sent itself if it wasn't a signa
   expect desk.session.unsent == [3]
 }
 
+test "a service that reads signal keys for itself gets both of two quick ones" {
+  var desk = Desk.new()
+  second = each(SignalKey.all)
+  desk.session.press_signal_key(:interrupt, false, desk.now)
+  desk.session.press_signal_key(second, false, desk.now)
+  expect desk.session.unsent == [3, second.byte]
+  expect not desk.look().contains("dropped")
+}
+
 test "Enter and Ctrl-C each give the service a second to reply in full" {
   var desk = Desk.new()
   desk.type_keys(each("vans\r", "\x03"))
