@@ -188,6 +188,13 @@ pub fn Session.mark_sent(edit self, size: Size) { @unsent.remove_range(0, size) 
 // As at a terminal, a signal key drops what was typed ahead of it. If no signal could be sent, the
 // service gets the key itself.
 pub fn Session.press_signal_key(edit self, key: SignalKey, was_signaled: Bool, now: MonotonicTime) {
+  // No Ctrl-C is lost, whether it's this key or one that's still waiting to be sent.
+  claim @unsent.count_of(0x03)
+    == (old @unsent).count_of(0x03) + Int(key is :interrupt and not was_signaled)
+
+  // It doesn't wait behind anything else that was typed.
+  claim every byte in @unsent { byte == 0x03 or byte == 0x1c }
+
   @echo("{@editor.text()}{key.echo}")
   @editor = tui.Editor.new(@editor.history)
   if not @unsent.is_empty() {
