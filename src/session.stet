@@ -185,8 +185,8 @@ fn Session.echo(edit self, typed: Str) {
 
 pub fn Session.mark_sent(edit self, size: Size) { @unsent.remove_range(0, size) }
 
-// As at a terminal, a signal key drops what was typed ahead of it. If no signal could be sent, the
-// service gets the key itself.
+// As at a terminal, a signal key drops what was typed ahead of it, except for other such keys. If
+// no signal could be sent, the service gets the key itself.
 pub fn Session.press_signal_key(edit self, key: SignalKey, was_signaled: Bool, now: MonotonicTime) {
   // No Ctrl-C is lost, whether it's this key or one that's still waiting to be sent.
   claim @unsent.count_of(0x03)
@@ -197,11 +197,14 @@ pub fn Session.press_signal_key(edit self, key: SignalKey, was_signaled: Bool, n
 
   @echo("{@editor.text()}{key.echo}")
   @editor = tui.Editor.new(@editor.history)
-  if not @unsent.is_empty() {
-    @note("dropped {@unsent.size.with_noun("byte", "bytes")} of unsent input")
+  kept = @unsent.filter(byte => byte == SignalKey.interrupt.byte or byte == SignalKey.quit.byte)
+  dropped = @unsent.size - kept.size
+  if dropped > 0 {
+    @note("dropped {dropped.with_noun("byte", "bytes")} of unsent input")
   }
 
-  @unsent = if was_signaled { [] } else { [key.byte] }
+  @unsent = kept
+  if not was_signaled { @unsent.push(key.byte) }
   @folder.expect_reply(now)
 }
 
