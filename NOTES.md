@@ -49,7 +49,7 @@ Lines and the screen:
 
 Input and ending:
 - A typed line of over 4,095 bytes is refused, since the service's terminal would cut it short.
-- Ctrl-C signals the service's foreground job, and drops input that the relay hasn't sent yet. A service that has turned signal keys off gets the key itself. Ctrl-Z does nothing.
+- Ctrl-C signals the service's foreground job, and drops text that the relay hasn't sent yet. A service that has turned that key off gets the key itself, behind any input that its terminal already holds. Ctrl-Z does nothing.
 - `:quit`, a signal or a closed terminal sends the service's process group SIGTERM, and SIGKILL if the service is still running 5 s later.
 - A process that outlives the service is hung up on, as at any terminal. If it runs on, its later output isn't logged.
 - An existing log is added to, and one that another relay is writing is refused. The log is synced when the relay ends, so a power cut before then may lose its latest part, or leave zeros there.

@@ -1,12 +1,11 @@
 // Turns the terminal's bytes into keys.
 
-import unix
 import extra/tui
 
 // The keys that a terminal turns into signals.
-pub table SignalKey | byte: u8 | signal: unix.SignalKind | echo: Str {
-  interrupt         | 0x03     | :int                    | "^C"
-  quit              | 0x1c     | :quit                   | "^\\"
+pub table SignalKey | byte: u8 | echo: Str {
+  interrupt         | 0x03     | "^C"
+  quit              | 0x1c     | "^\\"
 }
 
 pub type Input = signal(SignalKey) | event(tui.Event)

@@ -200,7 +200,7 @@ fn read_keys(service: Service) {
     for input in inputs {
       match input {
         :signal(key) =>
-          Relay.press_signal_key(key, service.signal_foreground(key.signal), Clock.monotonic())
+          Relay.press_signal_key(key, service.signal_foreground(key.byte), Clock.monotonic())
         :event(event) => Relay.press(event, Clock.monotonic())
       }
     }

@@ -75,14 +75,20 @@ pub fn Service.write(self, bytes: [u8]) -> Size {
 }
 
 // Does what the terminal would do at a signal key. Writing the key wouldn't be enough, since it
-// would wait behind any input that the service hasn't read. Returns false if the service reads such
-// keys for itself, or can't be signaled, as when it runs as another user.
-pub fn Service.signal_foreground(self, signal: unix.SignalKind) -> Bool {
+// would wait behind any input that the service hasn't read. Returns false if the service reads that
+// key for itself, or can't be signaled, as when it runs as another user.
+pub fn Service.signal_foreground(self, key: u8) -> Bool {
   Exec.modes(@terminal) is :ok(modes)
-    and modes.has(:isig)
+    and signal_for(key, modes) is some(signal)
     and Exec.foreground(@terminal) is :ok(group)
     and group > 1
     and ProcessControl.signal_group(group, signal) is :done
+}
+
+fn signal_for(key: u8, modes: exec.TerminalModes) -> unix.SignalKind? {
+  if not modes.has(:isig) { return none }
+  if key == modes.character(:intr) { return :int }
+  if key == modes.character(:quit) { :quit } else { none }
 }
 
 pub fn Service.resize(self, size: (Int, Int)) {
