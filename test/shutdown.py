@@ -48,6 +48,14 @@ with start() as relay:
     expect_whole_log(relay)
 
 with start() as relay:
+    time.sleep(1)  # The terminal stalls.
+    relay.type(b":quit\r")
+    wait_for(lambda: b"total" in relay.log(), "the last words", seconds=10)
+    assert relay.finish() == 0
+    expect_whole_log(relay)
+    assert relay.text().count("= x\r\n") == len(relay.log().splitlines()) - 1
+
+with start() as relay:
     relay.hang_up()
     assert relay.wait() == -signal.SIGHUP
     expect_whole_log(relay)
