@@ -45,11 +45,11 @@ class Relay:
         while keys:
             keys = keys[os.write(self.terminal, keys):]
 
-    def read(self):
+    def read(self, size=1 << 16):
         """Takes what has been drawn, and returns False once the relay has closed the terminal."""
         if select.select([self.terminal], [], [], 0.01)[0]:
             try:
-                chunk = os.read(self.terminal, 1 << 16)
+                chunk = os.read(self.terminal, size)
             except OSError:
                 return False
             self.output += chunk

@@ -1,16 +1,16 @@
 #!/usr/bin/env python3
 """However the relay ends, the service ends too, and its last words are in the log."""
-import os, signal, termios, time
+import itertools, os, signal, termios, time
 from harness import Relay, python, wait_for
 
 # Every line has a label of its own, so the terminal has to take them all.
 SERVICE = """
-import signal
+import signal, sys
 stops = []
 signal.signal(signal.SIGTERM, lambda *_: stops.append(1))
 open("ready", "w").close()
-n = 0
-while not stops:
+n, last_lines = 0, int(sys.argv[1])
+while not stops or (last_lines := last_lines - 1) >= 0:
     print(str(n).translate(dict(zip(range(48, 58), range(97, 107)))) + "= x")
     n += 1
 print("total", n)
@@ -22,8 +22,8 @@ def expect_whole_log(relay):
     assert last == b"total %d" % len(lines), last
 
 
-def start():
-    relay = Relay(python(SERVICE))
+def start(last_lines=0):
+    relay = Relay(python(SERVICE) + [str(last_lines)])
     relay.expect("= x")
     return relay
 
@@ -59,6 +59,24 @@ with start() as relay:
     relay.hang_up()
     assert relay.wait() == -signal.SIGHUP
     expect_whole_log(relay)
+
+# However it's told to stop, a terminal that's behind doesn't keep the service from finishing.
+STOPS = {
+    ":quit": lambda relay: relay.type(b":quit\r"),
+    "SIGTERM": lambda relay: os.kill(relay.pid, signal.SIGTERM),
+    "SIGHUP": lambda relay: os.kill(relay.pid, signal.SIGHUP),
+}
+for stop, bytes_per_second in itertools.product(STOPS, [0, 10_000]):
+    with start(last_lines=30_000) as relay:
+        def has_finished():
+            time.sleep(0.1)
+            relay.read(bytes_per_second // 10)
+            return b"total" in relay.log()
+
+        STOPS[stop](relay)
+        wait_for(has_finished, f"the last words after {stop}, at {bytes_per_second} bytes a second", seconds=10)
+        relay.finish()
+        expect_whole_log(relay)
 
 with Relay(["sh", "-c", "trap '' TERM; echo stubborn; sleep 100"]) as relay:
     relay.expect("stubborn")
