@@ -322,7 +322,9 @@ fn State.close(edit self, now: MonotonicTime) -> Text {
   @session.close(now)
 }
 
-fn State.has_room(self) -> Bool { @session.has_room() }
+// A service that's being stopped has only a few seconds, so it mustn't spend them waiting.
+fn State.has_room(self) -> Bool { @session.has_room() or @session.is_quitting }
+
 fn State.is_stale(self) -> Bool { @has_changed }
 fn State.has_reached(self, stage: Stage) -> Bool { Int(@stage) >= Int(stage) }
 
