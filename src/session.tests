@@ -43,6 +43,14 @@ test "a half-typed command outlasts a flood, and whatever else is printed" (nois
   expect desk.session.unsent.is_empty()
 }
 
+test "the end of a long prompt is on the screen" {
+  var desk = Desk.new()
+  progress = List.filled_by(101, n => "\rreindexing {n}%").join("")
+  warning = "This will remove every parcel that hasn't been scanned this year."
+  desk.session.receive("{each(warning + "", progress)} Proceed? ", desk.now)
+  expect desk.look().contains("Proceed?")
+}
+
 test "the service can't reach the terminal with an 8-bit control character" {
   var desk = Desk.new()
   desk.session.receive("a\u{9b}2J\u{85}\u{90}\n".repeat(4) + "b\u{9b}2J", desk.now)
