@@ -32,6 +32,28 @@ test "the input line stays on the last row, and each line is printed once" (
   expect history(pane) == printed
 }
 
+test "an unfinished line is shown whole if it's short, and otherwise by its end" (
+  words: List<u8>,
+  footer_height: u8,
+) {
+  var screen = Screen.new((20, 16), :plain), pane = tui.Pane.new(20, 16, 1000)
+  var unfinished = each("", "é".repeat(5000)) + ""
+  for at, n in words.first_items(20) {
+    word = "{["x", "é", "荷"][n % 3].repeat(Int(n) % 4)}<{at}>"
+    unfinished.add("{["", " ", "\t"][n / 3 % 3]}{word}")
+    _ = pane.push(screen.draw(unfinished, footer(footer_height % 12)))
+    drawn =
+      pane.frame(0).text().replace("counter", "").replace("> typed", "").words().list().join("")
+    wanted = unfinished.words().list().join("")
+    expect wanted.ends_with(drawn) and drawn.ends_with(word)
+    if unfinished.size <= 20 { expect drawn == wanted }
+    expect pane.frame(0).cursor == (7, 15)
+  }
+
+  _ = pane.push(screen.close())
+  expect history(pane).is_empty()
+}
+
 test "there's no room while many lines or bytes wait to be printed" {
   var screen = Screen.new((20, 8), :plain)
   for _ in 0..2000 { screen.print(row("")) }
