@@ -40,7 +40,7 @@ Folding:
 - A counter keeps its number and is never dropped. Of the templates with no counter, the stalest are forgotten beyond 1,000, or 100,000 words.
 
 Lines and the screen:
-- A line ends at a line feed, or at the end of the output. Until then it's drawn below the printed lines, and isn't counted.
+- A line ends at a line feed, or at the end of the output. Until then it isn't counted, and its end is drawn below the printed lines, in up to a third of the screen.
 - A line of over 64 KiB is never folded. It's shown in parts, and counts once.
 - The service gets `TERM=dumb`. Its colors and control characters are kept in the log and left off the screen, where a carriage return is a space.
 - A new template's line is bold, and a followed parcel's is yellow. Typed lines and the relay's notes aren't counted or logged.

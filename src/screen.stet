@@ -49,7 +49,7 @@ pub fn Screen.has_room(self) -> Bool {
   @waiting.size < max_waiting_rows and @waiting_bytes < max_waiting_bytes
 }
 
-// Returns what to write to the terminal. `unfinished` goes just below the printed lines.
+// Returns what to write to the terminal. The end of `unfinished` goes just below the printed lines.
 pub fn Screen.draw(edit self, unfinished: Str, footer: Footer) -> Text {
   // The waiting rows are printed, each once and in order.
   claim @waiting.is_empty() and tui.InPlace.draw.calls.size == 1
@@ -58,16 +58,22 @@ pub fn Screen.draw(edit self, unfinished: Str, footer: Footer) -> Text {
   }
 
   move = if replace(edit @was_resized, false) { @move_to_foot() } else { "" }
+  prompt = last_rows(unfinished, @columns, max(@rows / 3, 1))
 
   // The frame gives up only the rows that printed lines take, or the footer would move up.
-  @height = min(max(@height - @waiting.size, footer.rows.size + 1), @rows)
+  @height = min(max(@height - @waiting.size, footer.rows.size + max(prompt.size, 1)), @rows)
 
   var frame = tui.Frame.new((@columns, @height))
   top = @height - footer.rows.size
-  if top > 0 { frame.put(0, 0, unfinished, tui.Style {}) }
+  for at, row in prompt.last_items(max(top, 0)) { frame.put_row(0, at, row) }
   for at, row in footer.rows { frame.put_row(0, top + at, row) }
   frame.cursor = (footer.cursor_column, @height - 1)
   move + @print_above(frame)
+}
+
+// Only what could be in view is wrapped, at 4 bytes to a character, since each frame does this.
+fn last_rows(text: Str, columns: Size, height: Size) -> List<Row> {
+  copy tui.wrap(row(text.last_bytes(4 * columns * height)), columns).last_items(height)
 }
 
 // A terminal rewraps its rows when it's resized, which may leave the frame anywhere. This erases
