@@ -150,6 +150,7 @@ fn next_output(service: Service) -> (List<u8>, Bool) {
 fn pass_on(output: [u8], edit transcript: Transcript) {
   claim transcript.added == old transcript.added + output_fed()
   claim if transcript.failure is none { output_fed() == output }
+  claim before Transcript.give_up(_, _) { last Relay.is_quitting returned true }
 
   loop {
     transcript.add(output) catch e {
