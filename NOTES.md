@@ -11,10 +11,15 @@
   with the flood. So the relay can't tell such a prompt, and shows what's typed. It doesn't log it.
 - **Should a reply always be shown whole?** Nothing marks a line as a reply, so one that's slow, or
   looks like the flood, is folded (see Folding). It can be read with `:open`, or in the log.
-- **Should the owner be able to name words that are always shown?** Where a place varies freely, an odd
-  value can't be told from one more ordinary one. So even the first `scan PK7 at UNKNOWN` is folded among
-  17 or more depots, as is `E500` among numbers like `1042`, or `17,5,500` among `17,4,200`, which is one
-  word. `:follow UNKNOWN` shows them, for that run.
+- **Should there be a list of words that are always shown?** While a place varies freely, an odd value
+  looks like one more ordinary one. So even the first `scan PK7 at UNKNOWN` is folded among 17 or more
+  depots, as is `E500` among numbers like `1042`, or `17,5,500` among `17,4,200`, which is one word. So is
+  a 500 in a flood of 200s, if 8 other numbers held that place first. `:follow UNKNOWN` shows such lines.
+- **Is the service started by a wrapper script?** If that doesn't `exec` it, `:quit` ends the script at
+  once. The real service is then hung up on while it cleans up, and its last words aren't logged. One that
+  ignores the hangup is left running. To wait for it, a helper process would have to hold its terminal.
+- **May an old counter be dropped?** None is, so that its number and its count last. But memory and
+  Ctrl-C's delay grow with them: 100 counters of 32,000-word lines took 740 MB.
 
 ## Rules that must always hold
 

@@ -47,7 +47,8 @@ given. Some indexes and sums are checked at run time.
 
 **Counting.** It's proved that:
 - Every byte that's read is logged, and then cut into lines, once and in order, unless the log has been
-  given up. Nothing is shown or folded until its write to the log has succeeded.
+  given up. A failed write only gives it up while the relay is quitting. Nothing is shown or folded
+  until its write to the log has succeeded.
 - Each line is counted once, and lines shown plus the counters' totals always equal lines received. The
   closing total is the number of lines in that output, even if the last has no line feed.
 - A folded line adds one to just one counter, whose template it fits, and joins that counter's last 200
@@ -55,8 +56,9 @@ given. Some indexes and sums are checked at run time.
 - Each line that isn't folded, and each part of a long line, is handed to the drawing library for the
   next frame, in order. Each frame is written, unless the terminal has been lost.
 
-It's only tested that all of the service's output gets read, that removing a line's escape sequences
-leaves the rest of it, and that a frame's bytes put those lines on the screen.
+It's only tested that all of the service's output gets read, that a write to the log which is tried
+again repeats nothing, that removing a line's escape sequences leaves the rest of it, that a working
+terminal isn't taken for lost, and that a frame's bytes put those lines on the screen.
 
 **New messages.** It's proved that:
 - A line that fits no template is shown, where fitting is the first rule on folding in NOTES.md.
@@ -65,7 +67,8 @@ leaves the rest of it, and that a frame's bytes put those lines on the screen.
 
 It's only tested how a line is split into words, labels and numbers, which template wins when several
 fit, and what counts as common: that routine lines do get folded, and rare values don't. Drawn sessions
-of look-alike messages compare that with a plain model. NOTES.md says when a reply may be folded.
+of look-alike messages compare that with a plain model. So only tests keep a new message visible if it
+differs from a flood just in places that have varied. NOTES.md says when one is folded, or a reply is.
 
 **Followed parcels.** It's proved that:
 - `:follow` follows its parcel until an `:unfollow` of that parcel, or of all. Unfollowing one leaves the
@@ -74,12 +77,16 @@ of look-alike messages compare that with a plain model. NOTES.md says when a rep
 
 Turning your keys into those commands is only tested.
 
-**Ctrl-C** is only tested. On a real pseudo-terminal it took under 5 ms with a million lines a second,
-a stalled terminal or unread input. With 20,000 counters, or while paging a counter of 60 KB lines, it
-took about 10 ms, and 30 ms at worst. The delay still grows with the number of counters.
+**Ctrl-C.** It's proved that a later signal key never drops a Ctrl-C that's waiting to be sent. That it
+arrives, and how soon, is only tested. On a real pseudo-terminal it took under 5 ms with 200,000 lines a
+second, a stalled terminal or unread input. With 20,000 counters, or while paging a counter of 60 KB
+lines, it took about 15 ms, and up to 100 ms if they're all zero-width characters. The delay grows with
+the counters, and was 450 ms while listing 100 of 32,000 words each. A service that reads Ctrl-C as a key
+only gets it once it has read the input before it.
 
 **Typing.** It's proved that the service's output never changes what you've typed. That the input line
 stays put is only tested, and so are the other commands, and how the counters and totals are drawn.
 
 **The log** is only tested to be complete after Ctrl-C, a signal, a hangup or a full disk, and under
-simulated faults, whenever the relay ends with the service's own exit code.
+simulated faults, whenever the relay ends with the service's own exit code. If another program adds to
+it, empties it or removes it, it's tested that later output still goes at its end.

@@ -33,7 +33,7 @@ fn open_locked(path: Path) -> (io.File, io.File) {
 
 pub fn Transcript.name(self) -> Str { @file.name }
 
-// After a failure, add the same bytes again. Any part that was written isn't repeated.
+// After a failure, add the same bytes again. A part that's still at the log's end isn't repeated.
 pub fn Transcript.add(edit self, bytes: [u8]) {
   // All the bytes are appended, but for those that a failed try is found to have left.
   claim if succeeds {
