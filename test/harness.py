@@ -15,6 +15,23 @@ def wait_for(condition, what, seconds=30):
         time.sleep(0.002)
 
 
+def state_of(pid):
+    """The letter that ps would show, such as T for a paused process, or X if there's none."""
+    try:
+        with open(f"/proc/{pid}/stat") as file:
+            return file.read().rpartition(")")[2].split()[0]
+    except (FileNotFoundError, ProcessLookupError):
+        return "X"
+
+
+def kill_if_running(pid):
+    """Returns whether it was running."""
+    if state_of(pid) in "XZ":
+        return False
+    os.kill(pid, signal.SIGKILL)
+    return True
+
+
 class Relay:
     def __init__(self, command):
         for name in ["log", "ready", "signaled"]:
@@ -75,7 +92,8 @@ class Relay:
 
     def finish(self):
         """Reads to the end, and returns the exit code."""
-        self.read_until(lambda: not self.read(), "the relay to end", seconds=100)
+        if self.terminal is not None:
+            self.read_until(lambda: not self.read(), "the relay to end", seconds=100)
         return self.wait()
 
     def totals(self):

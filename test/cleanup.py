@@ -1,0 +1,78 @@
+#!/usr/bin/env python3
+"""A service that takes a while to stop is given that time, with or without a start script."""
+import os, signal, sys, time
+from pathlib import Path
+from harness import Relay, kill_if_running
+
+# Prints 100 scans a second, for at most a minute, and takes 1 s to save.
+Path("s.py").write_text("""
+import os, signal, sys, time
+def save(*_):
+    os.write(1, b"saving\\n")
+    time.sleep(1)
+    os.write(1, b"saved\\n")
+    sys.exit(0)
+signal.signal(signal.SIGTERM, save)
+signal.signal(signal.SIGINT, save)
+if "stubborn" in sys.argv:
+    signal.signal(signal.SIGTERM, signal.SIG_IGN)
+    signal.signal(signal.SIGHUP, signal.SIG_IGN)
+with open("pid", "w") as file: file.write(str(os.getpid()))
+for n in range(6000):
+    os.write(1, f"scan PK{n} at {time.monotonic()}\\n".encode())
+    time.sleep(0.01)
+""")
+Path("start.sh").write_text(f'{sys.executable} s.py "$@"; echo over\n')
+SCRIPT = ["sh", "start.sh"]
+
+
+def start(command):
+    relay = Relay(command)
+    relay.expect("scan PK5 ")
+    return relay
+
+
+def service_pid():
+    return int(Path("pid").read_text())
+
+
+def expect_end(relay, code, seconds):
+    """Call this as soon as the relay has been told to stop."""
+    started = time.monotonic()
+    ended_with = relay.finish()
+    took = time.monotonic() - started
+    assert not kill_if_running(service_pid()), "the service was left running"
+    assert ended_with == code and seconds - 0.5 < took < seconds + 2, (ended_with, took)
+
+
+def expect_saved(relay, code):
+    expect_end(relay, code, seconds=1)
+    assert relay.log().endswith(b"saving\nsaved\n"), relay.log()[-100:]
+    if relay.terminal is not None:
+        assert "saving\r\n" in relay.text() and "saved\r\n" in relay.text()
+        assert relay.totals()[0] == len(relay.log().splitlines())
+
+
+with start(SCRIPT) as relay:
+    relay.type(b":quit\r")
+    expect_saved(relay, 143)
+
+with start(SCRIPT) as relay:
+    os.kill(relay.pid, signal.SIGTERM)
+    expect_saved(relay, -signal.SIGTERM)
+
+with start(SCRIPT) as relay:
+    relay.hang_up()
+    expect_saved(relay, -signal.SIGHUP)
+
+with start(SCRIPT) as relay:
+    relay.type(b"\x03")
+    expect_saved(relay, 130)
+
+with start(SCRIPT + ["stubborn"]) as relay:
+    asked = time.monotonic()
+    relay.type(b":quit\r")
+    expect_end(relay, 143, seconds=5)
+    scans = [line.split() for line in relay.log().splitlines()]
+    assert [scan[1] for scan in scans] == [b"PK%d" % n for n in range(len(scans))]
+    assert float(scans[-1][3]) > asked + 4.5
