@@ -15,9 +15,6 @@
   looks like one more ordinary one. So even the first `scan PK7 at UNKNOWN` is folded among 17 or more
   depots, as is `E500` among numbers like `1042`, or `17,5,500` among `17,4,200`, which is one word. So is
   a 500 in a flood of 200s, if 8 other numbers held that place first. `:follow UNKNOWN` shows such lines.
-- **Is the service started by a wrapper script?** If that doesn't `exec` it, `:quit` ends the script at
-  once. The real service is then hung up on while it cleans up, and its last words aren't logged. One that
-  ignores the hangup is left running. To wait for it, a helper process would have to hold its terminal.
 - **May an old counter be dropped?** None is, so that its number and its count last. But memory and
   Ctrl-C's delay grow with them: 100 counters of 32,000-word lines took 740 MB.
 
@@ -29,6 +26,8 @@
 4. Ctrl-C reaches the service promptly, however much it prints and however slow my terminal is.
 5. The log has every byte that the service printed, in order, and nothing is folded until it's there.
 6. What I type stays in one place, and nothing that the service prints can disturb it.
+7. When I stop the relay, the service gets its 5 s to finish, with or without a start script, and its last words are in the log.
+8. After such a stop, nothing that the relay may signal in the command's process group is still running, and my terminal is as I left it.
 
 ## Other rules
 
@@ -55,7 +54,8 @@ Lines and the screen:
 Input and ending:
 - A typed line of over 4,095 bytes is refused, since the service's terminal would cut it short.
 - Ctrl-C signals the service's foreground job, and drops text that the relay hasn't sent yet. A service that has turned that key off gets the key itself, behind any input that its terminal already holds. Ctrl-Z does nothing.
-- `:quit`, a signal or a closed terminal sends the service's process group SIGTERM, and SIGKILL if the service is still running 5 s later.
-- A process that outlives the service is hung up on, as at any terminal. If it runs on, its later output isn't logged.
+- During a stop, a process that outlives the command gets SIGURG every 20 ms, which does nothing by default. That's how the relay learns that the group has gone.
+- If the command ends by itself, a process that outlives it is hung up on, as at any terminal. If it runs on, its later output isn't logged.
+- A command that SIGTSTP suspends is woken at once, with its group.
 - An existing log is added to, and one that another relay is writing is refused. The log is synced when the relay ends, so a power cut before then may lose its latest part, or leave zeros there.
 - Output goes at the log's end, even if another program adds to it or empties it. A log that's renamed is still written. One that's removed or replaced is opened again by its name.

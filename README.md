@@ -39,6 +39,14 @@ The relay ends when the service does, with its exit code, or 128 plus the signal
 own codes are 2 for a wrong command line, 126 or 127 if the service can't be run or found, and 125 for
 any other failure, such as no terminal or an incomplete log.
 
+## Stopping it
+
+`:quit`, a signal or a closed terminal sends SIGTERM to every process in the command's process group,
+so the service may be behind a start script. They get 5 s, and what they print is logged and counted.
+The relay ends as soon as all have gone, and kills those that remain at 5 s. A process that has left
+the group, as by `setsid` or a shell's job control, is neither stopped nor waited for. A helper process,
+`flood-keeper`, holds the service's terminal, and ends with the relay.
+
 ## What's proved, and what's tested
 
 The proofs follow the output from each read of the service's terminal to each write to yours. They're

@@ -3,6 +3,7 @@ import io
 import system
 import terminal
 import time
+import ./keeper
 import ./relay
 import ./service { Service, StartError }
 import ./transcript { Transcript }
@@ -28,12 +29,18 @@ const shutdown_time = 15s
 
 fn main() -> u8 {
   options = cli.read<Options>("flood") catch e { return cli.report(e) }
+  if keeper.own_role() is some(role) {
+    return role.run(options.command.setting(), options.arguments.texts())
+  }
+
   run(options) catch e {
     name = options.command.text()
     return match e {
       StartError(:failed(:missing)) => io.report(not_found, "flood: {name}: no such command")
       StartError(:failed(cause)) => io.report(cannot_run, "flood: {name}: {cause}")
       StartError(:not_runnable) => io.report(cannot_run, "flood: {name}: not a program")
+      StartError(:no_keeper(cause)) =>
+        io.report(cannot_run, "flood: can't start its helper process: {cause}")
       else => io.report(relay_failed, "flood: {e}")
     }
   }

@@ -1,4 +1,5 @@
-// These tests run the real main on a simulated machine, with a script in place of the service.
+// These tests run the real main on a simulated machine, with a script in place of the service and
+// its keeper. That machine has no sessions or process groups, so test/ covers the keeper itself.
 import exec { Script, ScriptStep }
 import tasks
 import extra/tui
@@ -8,6 +9,8 @@ import server/scenarios {
 
 with scenarios
 
+const keeper_program = "/proc/self/exe"
+
 fn scans(from: Int, to: Int) -> Text {
   List.filled_by(to - from, n => "scan PK{from + n} at York\n").join("")
 }
@@ -15,7 +18,7 @@ fn scans(from: Int, to: Int) -> Text {
 // Runs the scene against a relay whose service takes these steps, and then exits with 3.
 fn with_relay(steps: List<ScriptStep>, scene: fn(HostProcess)) {
   scenarios.run(main, autostart: false, () => {
-    Exec.register("tracker", Script { code: 3, steps })
+    Exec.register(keeper_program, Script { code: 3, steps })
     scene(start_command("--log log tracker --fast", has_terminal: true))
   })
 }
@@ -43,16 +46,16 @@ test "a flood is folded into a live counter, and the log has all of it" {
     expect screen_of(flood).contains("tracker> bye\n")
     expect screen_of(flood).contains("flood: 1,002 received = 11 shown + 991 folded")
     expect read_file("log") == first + "bye"
-    expect Exec.calls.last() == ["tracker", "--fast"]
+    expect Exec.calls.last() == [keeper_program, "--", "tracker", "--fast"]
   })
 }
 
-test "a service that can't start gives a shell's exit code" {
+test "a keeper that can't start isn't taken for a missing service" {
   scenarios.run(main, autostart: false, () => {
     Exec.only_scripts = true
-    Exec.register("notes.txt", Script { runnable: false })
-    expect start_command("missing", has_terminal: true).wait_for_exit(1s) == 127
-    expect start_command("notes.txt", has_terminal: true).wait_for_exit(1s) == 126
+    flood = start_command("tracker", has_terminal: true)
+    expect flood.wait_for_exit(1s) == 126
+    expect flood.terminal_output().contains("can't start its helper process")
   })
 }
 
@@ -154,7 +157,7 @@ fn with_two_part_output(scene: fn(Str)) {
   (first, second) = (scans(1000, 1030) + "belt ja", "mmed\n" + scans(1030, 1060) + "bye")
   scenarios.run(main, autostart: false, () => {
     steps: List<ScriptStep> = [:stdout(first), :read_until("go\r"), :stdout(second)]
-    Exec.register("tracker", Script { code: 3, steps })
+    Exec.register(keeper_program, Script { code: 3, steps })
     scene(first + second)
   })
 }

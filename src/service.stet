@@ -5,10 +5,12 @@ import net
 import system
 import tasks
 import unix { ProcessControl }
+import ./keeper { Role }
 
+// The child is the keeper, which ends with the command's exit code.
 pub type Service { child: exec.Child, terminal: net.ConnId }
 
-pub type StartError = not_runnable | failed(system.FsError)
+pub type StartError = not_runnable | failed(system.FsError) | no_keeper(system.FsError)
 
 pub type Exit = exited(Int) | killed(Int)
 
@@ -31,14 +33,31 @@ pub fn Service.start(program: Setting, arguments: [Text], size: (Int, Int)) -> S
     settings: [exec.EnvVar { name: "TERM", value: "dumb" }],  // It can't move the cursor.
   }
 
-  child = match exec.start(exec.any_program(program, arguments), options) {
-    :started(started) => started
-    :not_runnable => fail StartError.not_runnable
-    :failed(cause) => fail StartError.failed(cause)
-  }
-
+  child = start_keeper([copy Str(program)] + arguments, options)
   terminal = Exec.stream(child, :input) else panic("the input is a terminal")
   Service { child, terminal }
+}
+
+// This is as long as `exec.start` waits.
+const time_to_start = 30s
+
+// Returns once the command is running.
+fn start_keeper(command: [Text], options: exec.Start) -> exec.Child {
+  (report, write_end) = match Exec.pipe() {
+    :ok(reading, writing) => (reading, writing)
+    :failed(cause) => fail StartError.no_keeper(cause)
+  }
+
+  child = Role.keeper.start(command, write_end, options) catch cause {
+    fail StartError.no_keeper(cause)
+  }
+
+  Net.close(write_end)
+
+  // A signal mustn't end this wait, or a command that has just started would be killed outright.
+  name = tasks.uncanceled(time_to_start, () => report.next()) else return child
+  cause = system.FsError.from_name(name.utf8_lossy()) else panic("a report is a cause's name")
+  fail if cause is :invalid { StartError.not_runnable } else { StartError.failed(cause) }
 }
 
 // A pseudo-terminal gives no more than this at a time.
@@ -106,13 +125,9 @@ pub fn Service.wait(self) -> Exit? {
   }
 }
 
-const time_to_stop = 5s
-
-// Asks the service to stop, and kills it if it hasn't in time. The task mustn't be canceled.
+// Has the keeper stop the command's process group. The task mustn't be canceled.
 pub fn Service.stop(self) -> Exit {
-  _ = Exec.signal(@child, :term, true)
-  if tasks.limit_waits(time_to_stop, () => @wait()) is some(exit) { return exit }
-  _ = Exec.signal(@child, :kill, true)
+  _ = Exec.signal(@child, :term, false)
   @wait() else panic("nothing cancels this wait")
 }
 

@@ -24,6 +24,7 @@ for n in range(6000):
 """)
 Path("start.sh").write_text(f'{sys.executable} s.py "$@"; echo over\n')
 SCRIPT = ["sh", "start.sh"]
+SERVICE = [sys.executable, "s.py"]
 
 
 def start(command):
@@ -69,10 +70,11 @@ with start(SCRIPT) as relay:
     relay.type(b"\x03")
     expect_saved(relay, 130)
 
-with start(SCRIPT + ["stubborn"]) as relay:
-    asked = time.monotonic()
-    relay.type(b":quit\r")
-    expect_end(relay, 143, seconds=5)
-    scans = [line.split() for line in relay.log().splitlines()]
-    assert [scan[1] for scan in scans] == [b"PK%d" % n for n in range(len(scans))]
-    assert float(scans[-1][3]) > asked + 4.5
+for command, code in [(SCRIPT, 143), (SERVICE, 137)]:
+    with start(command + ["stubborn"]) as relay:
+        asked = time.monotonic()
+        relay.type(b":quit\r")
+        expect_end(relay, code, seconds=5)
+        scans = [line.split() for line in relay.log().splitlines()]
+        assert [scan[1] for scan in scans] == [b"PK%d" % n for n in range(len(scans))]
+        assert float(scans[-1][3]) > asked + 4.5

@@ -2,7 +2,7 @@
 """However its processes were started, a stop gives the command's whole group 5 s, and no more."""
 import os, random, signal, sys, time
 from pathlib import Path
-from harness import Relay, kill_if_running
+from harness import Relay, kill_if_running, state_of, wait_for
 
 # At SIGTERM it works for the seconds in its arguments. A hangup would kill it.
 Path("worker.py").write_text("""
@@ -10,9 +10,9 @@ import os, signal, sys, time
 name, seconds = sys.argv[1:]
 signal.pthread_sigmask(signal.SIG_BLOCK, [signal.SIGTERM])
 os.write(1, f"ready {os.getpid()} {os.getpgrp()} {os.getsid(0)}\\n".encode())
-if signal.sigwait([signal.SIGTERM]):
-    time.sleep(float(seconds))
-    os.write(1, f"{name} saved\\n".encode())
+signal.sigwait([signal.SIGTERM])
+time.sleep(float(seconds))
+os.write(1, f"{name} saved\\n".encode())
 """)
 
 # The ways for a script to start a worker, and go on.
@@ -57,3 +57,24 @@ for stop, code in STOPS:
         others = [(random.choice(LAUNCHES), random.choice([0, 0.2])) for _ in range(random.randrange(4))]
         check([(launch, 0.4)] + others, stop, code)
     check([(launch, seconds) for launch in LAUNCHES for seconds in [4, TOO_LONG]], stop, code)
+
+# A process that has left the group is neither stopped nor waited for.
+with Relay(["sh", "-c", f"setsid {sys.executable} worker.py w 0 & sleep 60"]) as relay:
+    relay.expect("1 received")
+    started = time.monotonic()
+    relay.type(b":quit\r")
+    ended_with = relay.finish()
+    assert kill_if_running(int(relay.log().split()[1]))
+    assert ended_with == 143 and time.monotonic() - started < 2
+
+# When the command ends by itself, the rest of its group is hung up on, and isn't asked to stop.
+for ending, code in [("exit 7", 7), ("kill $$", 143)]:
+    with Relay(["sh", "-c", f"{sys.executable} worker.py w 0 & read go; {ending}"]) as relay:
+        relay.expect("1 received")
+        relay.type(b"\r")
+        assert relay.finish() == code and b"saved" not in relay.log()
+        wait_for(lambda: state_of(int(relay.log().split()[1])) in "XZ", "the hangup")
+
+    with Relay(["sh", "-c", f"trap '' HUP; sleep 60 & echo $!; {ending}"]) as relay:
+        assert relay.finish() == code
+        assert kill_if_running(int(relay.log())), "a process that ignores the hangup was killed"

@@ -12,9 +12,9 @@ def check(name, pieces, typed=b""):
     """Returns the lines shown and what was drawn."""
     with open("output", "wb") as file:
         file.writelines(pieces)
-    with Relay(["sh", "-c", "read go; sleep 1.1; cat output; grep VmHWM /proc/$PPID/status > peak"]) as relay:
+    with Relay(["sh", "-c", "read relay; sleep 1.1; cat output; grep VmHWM /proc/$relay/status > peak"]) as relay:
         relay.expect("0 received")
-        relay.type(typed + b"\r")
+        relay.type(typed + b"%d\r" % relay.pid)
         started = time.monotonic() + 1.1  # The output begins too late to be taken for a reply.
         assert relay.finish() == 0
         megabytes = int(open("peak").read().split()[1]) >> 10
