@@ -2,7 +2,7 @@
 """A service that takes a while to stop is given that time, with or without a start script."""
 import os, signal, sys, time
 from pathlib import Path
-from harness import Relay, kill_if_running
+from harness import Relay, kill_if_running, pause
 
 # Prints 100 scans a second, for at most a minute, and takes 1 s to save.
 Path("s.py").write_text("""
@@ -78,3 +78,8 @@ for command, code in [(SCRIPT, 143), (SERVICE, 137)]:
         scans = [line.split() for line in relay.log().splitlines()]
         assert [scan[1] for scan in scans] == [b"PK%d" % n for n in range(len(scans))]
         assert float(scans[-1][3]) > asked + 4.5
+
+with start(SERVICE) as relay:
+    pause(service_pid())
+    relay.type(b":quit\r")
+    expect_saved(relay, 0)

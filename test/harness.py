@@ -24,6 +24,11 @@ def state_of(pid):
         return "X"
 
 
+def pause(pid):
+    os.kill(pid, signal.SIGSTOP)
+    wait_for(lambda: state_of(pid) == "T", "the pause")
+
+
 def kill_if_running(pid):
     """Returns whether it was running."""
     if state_of(pid) in "XZ":
