@@ -2,7 +2,7 @@
 """However its processes were started, a stop gives the command's whole group 5 s, and no more."""
 import os, random, signal, sys, time
 from pathlib import Path
-from harness import Relay, kill_if_running, state_of, wait_for
+from harness import Relay, kill_if_running, pause, state_of, wait_for
 
 # At SIGTERM it works for the seconds in its arguments. A hangup would kill it.
 Path("worker.py").write_text("""
@@ -31,7 +31,7 @@ STOPS = [
 TOO_LONG = 30
 
 
-def check(workers, stop, code):
+def check(workers, stop, code, chance_of_pause=0):
     """Each worker is a launch, and the seconds that it takes to stop."""
     lines = [launch.format(f"{sys.executable} worker.py w{n} {seconds}") for n, (launch, seconds) in enumerate(workers)]
     script = "\n".join(lines + ["sleep 60"])
@@ -39,6 +39,10 @@ def check(workers, stop, code):
         relay.expect(f"{len(workers)} received")
         # The workers, the script, and whatever leads their session.
         pids = {int(word) for word in relay.log().split() if word.isdigit()}
+        for pid in sorted(pids):
+            if random.random() < chance_of_pause:
+                pause(pid)
+
         started = time.monotonic()
         stop(relay)
         ended_with = relay.finish()
@@ -57,6 +61,10 @@ for stop, code in STOPS:
         others = [(random.choice(LAUNCHES), random.choice([0, 0.2])) for _ in range(random.randrange(4))]
         check([(launch, 0.4)] + others, stop, code)
     check([(launch, seconds) for launch in LAUNCHES for seconds in [4, TOO_LONG]], stop, code)
+
+for stop, code in STOPS:
+    for chance_of_pause in [0.2, 0.5, 1]:
+        check([(launch, 0.2) for launch in LAUNCHES], stop, code, chance_of_pause)
 
 # A process that has left the group is neither stopped nor waited for.
 with Relay(["sh", "-c", f"setsid {sys.executable} worker.py w 0 & sleep 60"]) as relay:
