@@ -42,10 +42,10 @@ any other failure, such as no terminal or an incomplete log.
 ## Stopping it
 
 `:quit`, a signal or a closed terminal sends SIGTERM to every process in the command's process group,
-so the service may be behind a start script. They get 5 s, and what they print is logged and counted.
-The relay ends as soon as all have gone, and kills those that remain at 5 s. A process that has left
-the group, as by `setsid` or a shell's job control, is neither stopped nor waited for. A helper process,
-`flood-keeper`, holds the service's terminal, and ends with the relay.
+and wakes any that's paused. So the service may be behind a start script. They get 5 s, and what they
+print is logged and counted. The relay ends as soon as all have gone, and kills those that remain at 5 s.
+A process that has left the group, as by `setsid` or a shell's job control, is neither stopped nor waited
+for. A helper process, `flood-keeper`, holds the service's terminal, and ends with the relay.
 
 ## What's proved, and what's tested
 

@@ -117,6 +117,7 @@ const time_to_die = 1s
 // Asks every process to stop, and kills those that haven't in time. Returns how the leader ended.
 fn Group.stop(self) -> Exit {
   @signal(:term)
+  @signal(:cont)  // A paused process only sees SIGTERM once it's woken.
   (timely_exit, is_empty) =
     tasks.limit_waits(time_to_stop, () => (@wait_for_leader(), @wait_until_empty()))
 

@@ -128,6 +128,7 @@ pub fn Service.wait(self) -> Exit? {
 // Has the keeper stop the command's process group. The task mustn't be canceled.
 pub fn Service.stop(self) -> Exit {
   _ = Exec.signal(@child, :term, false)
+  _ = Exec.signal(@child, :cont, false)  // It may have been paused along with the service.
   @wait() else panic("nothing cancels this wait")
 }
 
