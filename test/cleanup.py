@@ -52,6 +52,7 @@ def expect_saved(relay, code):
     if relay.terminal is not None:
         assert "saving\r\n" in relay.text() and "saved\r\n" in relay.text()
         assert relay.totals()[0] == len(relay.log().splitlines())
+        assert relay.has_restored_modes()
 
 
 with start(SCRIPT) as relay:
@@ -83,3 +84,8 @@ with start(SERVICE) as relay:
     pause(service_pid())
     relay.type(b":quit\r")
     expect_saved(relay, 0)
+
+for number in [signal.SIGUSR1, signal.SIGUSR2, signal.SIGALRM]:
+    with start(SERVICE) as relay:
+        os.kill(relay.pid, number)
+        expect_saved(relay, -number)

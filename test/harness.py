@@ -101,6 +101,12 @@ class Relay:
             self.read_until(lambda: not self.read(), "the relay to end", seconds=100)
         return self.wait()
 
+    def has_restored_modes(self):
+        """Whether the terminal has the modes that it began with, which are any new terminal's."""
+        master, other = pty.openpty()
+        with open(master), open(other):
+            return termios.tcgetattr(self.terminal) == termios.tcgetattr(master)
+
     def totals(self):
         """The closing line's lines received, shown and folded."""
         found = re.search(r"flood: ([\d,]+) received = ([\d,]+) shown \+ ([\d,]+) folded", self.text())
