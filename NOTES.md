@@ -54,6 +54,7 @@ Lines and the screen:
 Input and ending:
 - A typed line of over 4,095 bytes is refused, since the service's terminal would cut it short.
 - Ctrl-C signals the service's foreground job, and drops text that the relay hasn't sent yet. A service that has turned that key off gets the key itself, behind any input that its terminal already holds. Ctrl-Z does nothing.
+- After a signal, the relay ends within about 20 s even if its terminal is never read again.
 - During a stop, a process that outlives the command gets SIGURG every 20 ms, which does nothing by default. That's how the relay learns that the group has gone.
 - If the command ends by itself, a process that outlives it is hung up on, as at any terminal. If it runs on, its later output isn't logged.
 - A command that SIGTSTP suspends is woken at once, with its group.

@@ -47,6 +47,10 @@ print is logged and counted. The relay ends as soon as all have gone, and kills 
 A process that has left the group, as by `setsid` or a shell's job control, is neither stopped nor waited
 for. A helper process, `flood-keeper`, holds the service's terminal, and ends with the relay.
 
+The signals that end the relay cleanly are SIGTERM, SIGINT, SIGHUP, SIGQUIT, SIGUSR1, SIGUSR2 and
+SIGALRM, and also SIGVTALRM, SIGPROF, SIGXCPU, SIGIO, SIGPWR and the real-time ones. It stops the service,
+restores your terminal, and then ends by that signal. A second one doesn't cut the 5 s short.
+
 ## What's proved, and what's tested
 
 The proofs follow the output from each read of the service's terminal to each write to yours. They're

@@ -12,6 +12,7 @@ import system
 import tasks
 import unix { Process, ProcessControl }
 import ./service { Exit }
+import ./stop_signals
 
 // A copy knows its role by the name that it was started under.
 pub table Role | process_name: Setting {
@@ -66,7 +67,7 @@ fn launch(program: Setting, arguments: [Text]) -> system.FsError {
 
 // Runs the command until it ends by itself, or until a signal asks for its group to be stopped.
 fn keep(command: [Text], report: net.Conn) -> u8 {
-  sockets.receive_signals([:chld, :term, :int, :hup, :quit], signals => {
+  sockets.receive_signals(stop_signals.all + [:chld], signals => {
     // A process stays in its group until it's reaped, and init may never do that.
     if Exec.adopt_orphans() is :failed(cause) { return report_failure(report, cause) }
 

@@ -6,6 +6,7 @@ import time
 import ./keeper
 import ./relay
 import ./service { Service, StartError }
+import ./stop_signals
 import ./transcript { Transcript }
 
 // Runs COMMAND, folds its repeated messages into counters, and keeps all its output in a log.
@@ -23,9 +24,6 @@ Options is cli.Cli {
 const relay_failed: u8 = 125
 const cannot_run: u8 = 126
 const not_found: u8 = 127
-
-// After a signal, the relay is killed if it hasn't finished in this time.
-const shutdown_time = 15s
 
 fn main() -> u8 {
   options = cli.read<Options>("flood") catch e { return cli.report(e) }
@@ -52,9 +50,13 @@ fn run(options: Options) -> u8 {
   }
 
   var transcript = Transcript.open(options.log?.path() else default_log(Clock.now()))
-  (exit, received) = terminal.in_place(shutdown_time, screen => {
+  (exit, received) = stop_signals.in_place(relay.shutdown_time, (screen, signals) => {
     service = Service.start(options.command.setting(), options.arguments.texts(), screen.size())
-    relay.run(service, edit transcript, screen)
+    (service_exit, queued) = relay.run(service, edit transcript, screen, signals)
+
+    // Called this early, it also limits the wait to restore a stalled terminal.
+    if queued is some(signal) { Signals.exit_with_signal(signal) }
+    service_exit
   })
 
   if received is some(signal) { Signals.exit_with_signal(signal) }

@@ -2,6 +2,7 @@
 // its keeper. That machine has no sessions or process groups, so test/ covers the keeper itself.
 import exec { Script, ScriptStep }
 import tasks
+import unix
 import extra/tui
 import server/scenarios {
   HostProcess, becomes_true, main_host, read_file, run_command, start_command,
@@ -102,6 +103,21 @@ test ":quit stops the service" {
     flood.type_text(":quit\r")
     expect flood.wait_for_exit(1s) == 128 + 15
     expect screen_of(flood).contains("stopping the service\nflood: 1 received = 1 shown + 0 folded")
+  })
+}
+
+test "a signal stops the service, and ends the relay within 15 s even if the keeper hangs" {
+  signal = each(unix.SignalKind.term, :usr1, :usr2, :alrm)
+  hangs = each(false, true)
+  scenarios.run(main, autostart: false, () => {
+    steps: List<ScriptStep> = [:stdout("up\n"), :sleep(1h)]
+    Exec.register(keeper_program, Script { steps, ignores_signals: hangs })
+    flood = start_command("tracker", has_terminal: true)
+    expect comes_to_show(flood, "1 received")
+    flood.signal(signal)
+    expect comes_to_show(flood, "stopping the service") and Exec.signals.first() == :term
+    if hangs { expect flood.wait_for_exit(14s) is none }
+    expect flood.wait_for_exit(2s) == 128 + signal.number
   })
 }
 

@@ -2,8 +2,10 @@
 // one of them, so a slow terminal or a slow disk holds up nothing else.
 
 import io
+import sockets
 import tasks
 import terminal
+import unix
 import extra/tui
 import ./keyboard { Keyboard, SignalKey }
 import ./service { Exit, Service }
@@ -23,6 +25,9 @@ const resend_time = 20ms
 
 // How long a stalled terminal can hold up a relay that a signal has told to end.
 const abandoned_write_time = 1s
+
+// After a signal, the relay is killed if it hasn't finished in this time.
+pub const shutdown_time = 15s
 
 const log_retry_time = 1s
 
@@ -63,8 +68,14 @@ shared port Relay = State {
 }
 
 // Returns once the service has ended, and all its output has been logged and drawn. A cancel, as at
-// a signal, stops the service, and its last words are still logged.
-pub fn run(service: Service, edit transcript: Transcript, screen: terminal.Screen) -> Exit {
+// SIGTERM, stops the service, and its last words are still logged. So does one of `signals`, which
+// is then returned.
+pub fn run(
+  service: Service,
+  edit transcript: Transcript,
+  screen: terminal.Screen,
+  signals: sockets.SignalQueue,
+) -> (Exit, unix.SignalKind?) {
   // No other task may take output or frames, or the claims of these two would miss them.
   claim never uses Service.read except [drain]
   claim never uses Service.read_leftovers except [drain]
@@ -75,9 +86,9 @@ pub fn run(service: Service, edit transcript: Transcript, screen: terminal.Scree
   var session = Session.new(screen.size(), terminal.palette(:output), Clock.monotonic())
   session.note("the complete output is in {transcript.name()}")
   with Relay = State { session } {
-    tasks.cancel_when(
+    tasks.race(
       () => tasks.uncanceled(forever, () => run_tasks(service, edit transcript, screen)),
-      abandon_at_cancel,
+      () => abandon_at_signal(signals),
     )
   }
 }
@@ -95,9 +106,16 @@ fn run_tasks(service: Service, edit transcript: Transcript, screen: terminal.Scr
   exit
 }
 
-fn abandon_at_cancel() {
-  _ = tasks.sleep(forever)
+// A cancel counts as a signal too, and its caller enforces the time limit.
+fn abandon_at_signal(signals: sockets.SignalQueue) -> unix.SignalKind? {
+  received = signals.next()
   Relay.abandon()
+  if received is some(signal) and tasks.sleep(shutdown_time) is :woke {
+    Signals.exit_with_signal(signal)
+    tasks.quit(signal.exit_code())
+  }
+
+  received
 }
 
 fn drain(service: Service, edit transcript: Transcript) {

@@ -89,3 +89,10 @@ for number in [signal.SIGUSR1, signal.SIGUSR2, signal.SIGALRM]:
     with start(SERVICE) as relay:
         os.kill(relay.pid, number)
         expect_saved(relay, -number)
+
+for number in [signal.SIGINT, signal.SIGTERM, signal.SIGUSR1]:
+    with start(SCRIPT) as relay:
+        os.kill(relay.pid, number)
+        time.sleep(0.3)  # Any sooner, and Stet would take the two for one.
+        os.kill(relay.pid, number)
+        assert relay.finish() == -number and relay.log().endswith(b"saving\nsaved\n"), number
