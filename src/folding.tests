@@ -50,6 +50,23 @@ test "a new message is shown when its verb is joined to the parcel's number" {
   expect folder.feed("INFO destroyed(PK1500)") is not none
 }
 
+test "seven such messages at once are all shown, and so are two more 12 s later" {
+  var folder = Folder.new()
+  for parcel in 0..1400 {
+    now = 10ms * parcel
+    expect (folder.feed("scanned(PK{parcel})", after: now) is none) == (parcel >= 9)
+    verbs = match parcel {
+      100 => "lost stolen torn wet held late moved"
+      1300 => "burnt destroyed"
+      else => ""
+    }
+
+    for verb in verbs.words() { expect folder.feed("{verb}(PK7)", after: now) is not none }
+  }
+
+  expect folder.shown == 9 + 9
+}
+
 type Id = serial | parcel | clock | hash | uuid
 
 fn Id.written(self, n: Int) -> Text {

@@ -84,3 +84,27 @@ test "a time varies freely as soon as it changes" {
   template = learned(["[12:00:01] tick", "[12:00:01] tick", "[12:00:02] tick"])
   expect template.knows("[12:00:03] tick") and template.pattern() == "* tick"
 }
+
+test "any outline is common after 9 different ones, and no sooner" {
+  outlines = each(1..=12)
+  template = learned(List.filled_by(100, n => "{name(n % outlines)}(PK{n})"))
+  expect template.knows("x(PK7)")
+  expect template.knows("lost(PK7)") == (outlines > 8)
+}
+
+test "rare outlines never become routine, however many there are in a day" {
+  burst = each(1, 7)
+  var template = learned(List.filled_by(9, n => "scanned(PK{n})"))
+  for second in 0..86_400 by 10 {
+    now = start + 1s * second
+    template.teach("scanned(PK{second + 9})", now)
+    if second % 600 != 0 { continue }
+    for n in 0..burst {
+      rare = "{name((second / 600 * burst + n) % 40)}(PK7)"
+      expect not template.knows(rare, after: 1s * second)
+      template.teach(rare, now)
+    }
+  }
+
+  expect template.knows("scanned(PK7)", after: 24h)
+}
