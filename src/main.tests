@@ -121,6 +121,36 @@ test "a signal stops the service, and ends the relay within 15 s even if the kee
   })
 }
 
+// A terminal that stalls when it's given this text.
+type StallingTerminal { text: Text, stall: Duration }
+
+StallingTerminal is Stdout {
+  fn write(self, data: [u8]) { Stdout.write(data) }
+  fn flush(self) -> Stdout.flush { Stdout.flush() }
+
+  fn write_unbuffered(self, data: [u8], more_ms: Int) -> Stdout.write_unbuffered {
+    if data.contains(@text) and tasks.sleep(@stall) is not :woke { return :canceled }
+    Stdout.write_unbuffered(data, more_ms)
+  }
+}
+
+test "a terminal that's only stalled is never taken for lost" {
+  stall = each(2s, 40s, 1h, 24h)
+  scenarios.run(
+    () => with Stdout = StallingTerminal { text: "belt jammed", stall } { main() },
+    autostart: false,
+    () => {
+      // The service may end during the stall.
+      steps: List<ScriptStep> = [:stdout("belt jammed\n"), :sleep(1m), :stdout("belt moving\n")]
+      Exec.register(keeper_program, Script { code: 3, steps })
+      flood = start_command("tracker", has_terminal: true)
+      expect flood.wait_for_exit(stall - 1s) is none and not screen_of(flood).contains("belt")
+      expect flood.wait_for_exit(2m) == 3
+      expect screen_of(flood).contains("belt jammed\nbelt moving\nflood: 2 received = 2 shown")
+    },
+  )
+}
+
 // Lets the relay log one line, and then fills the disk before the service prints another.
 fn with_full_disk(scene: fn(HostProcess)) {
   with_relay([:stdout("one\n"), :sleep(2s), :stdout("two\n"), :sleep(1m)], flood => {
