@@ -2,21 +2,7 @@
 
 ## Open questions
 
-- **Should a full disk stop the service or cost the log?** The spec wants the complete output, so the
-  service is kept waiting, under a red warning, and the write is tried again each second. Only
-  `:quit` or a signal gives the log up, and later output is then neither shown nor counted.
-- **Should opening a counter or following a parcel reach back through the whole log?** Today a counter
-  shows its last 200 lines, and following starts from the command. The rest is in the log.
-- **Does the service ask for passwords?** Its terminal's echo is always off, so that typing doesn't mix
-  with the flood. So the relay can't tell such a prompt, and shows what's typed. It doesn't log it.
-- **Should a reply always be shown whole?** Nothing marks a line as a reply, so one that's slow, or
-  looks like the flood, is folded (see Folding). It can be read with `:open`, or in the log.
-- **Should there be a list of words that are always shown?** While a place varies freely, an odd value
-  looks like one more ordinary one. So even the first `scan PK7 at UNKNOWN` is folded among 17 or more
-  depots, as is `E500` among numbers like `1042`, or `17,5,500` among `17,4,200`, which is one word. So is
-  a 500 in a flood of 200s, if 8 other numbers held that place first. `:follow UNKNOWN` shows such lines.
-- **May an old counter be dropped?** None is, so that its number and its count last. But memory and
-  Ctrl-C's delay grow with them: 100 counters of 32,000-word lines took 740 MB.
+None.
 
 ## Rules that must always hold
 
@@ -39,6 +25,7 @@ Folding:
 - A place lists up to 8 numbers (words with a digit) and 16 other words. It has no room for a time of day beside another number. Any value of that kind is common while the place varies freely, which is for 10 s after a value finds no room.
 - A full list forgets the values that haven't been seen for 10 s. But it forgets a number only if an earlier one, or a word without a digit, is still common there. A value's sightings count from when it's listed.
 - A number's outline has to be common too, by the rules for numbers. That's the word without 0-9, a-f and A-F, so `lost(PK7)` stands out among `scanned(PK6)`.
+- So where a place varies freely, even the first `E500` is folded among numbers like `1042`, as is `17,5,500` among `17,4,200`, which is one word. So is a 500 in a flood of 200s, if 8 other numbers held that place first.
 - For 1 s after a line or Ctrl-C is sent, nothing new becomes common. So a reply is only sure to be shown whole if it all comes within that second, and isn't like lines that are being folded already. One with the flood's own shape is folded, and a later one is learned like any output: 30 numbered rows show as 9.
 - A line names a parcel if it has that text anywhere outside an escape sequence, ignoring ASCII case. Several can be followed at once.
 - A counter keeps its number and is never dropped. Of the templates with no counter, the stalest are forgotten beyond 1,000, or 100,000 words.
@@ -58,5 +45,6 @@ Input and ending:
 - During a stop, a process that outlives the command gets SIGURG every 20 ms, which does nothing by default. That's how the relay learns that the group has gone.
 - If the command ends by itself, a process that outlives it is hung up on, as at any terminal. If it runs on, its later output isn't logged.
 - A command that SIGTSTP suspends is woken at once, with its group.
+- A failed write to the log is tried again each second. Only a stop gives the log up, and later output is then neither shown nor counted.
 - An existing log is added to, and one that another relay is writing is refused. The log is synced when the relay ends, so a power cut before then may lose its latest part, or leave zeros there.
 - Output goes at the log's end, even if another program adds to it or empties it. A log that's renamed is still written. One that's removed or replaced is opened again by its name.

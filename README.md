@@ -39,13 +39,24 @@ The relay ends when the service does, with its exit code, or 128 plus the signal
 own codes are 2 for a wrong command line, 126 or 127 if the service can't be run or found, and 125 for
 any other failure, such as no terminal or an incomplete log.
 
+## Limits
+
+- A full disk holds the service, under a red warning, until there's room or you stop it.
+- A password is shown as it's typed. What you type isn't logged.
+- A reply that takes over 1 s, or has the flood's shape, can be folded. Read it with `:open`, or in the log.
+- There's no list of words that are always shown. An odd value can be folded where values vary freely,
+  such as `at UNKNOWN` among 17 depots. `:follow UNKNOWN` shows it.
+- Counters are never dropped, so memory grows with them. 100 counters of 32,000-word lines took 740 MB.
+- `:open` reaches back 200 lines, and `:follow` starts from the command. The rest is in the log.
+- A process that has left the command's process group, as by `setsid` or a shell's job control, is
+  neither stopped nor waited for.
+
 ## Stopping it
 
 `:quit`, a signal or a closed terminal sends SIGTERM to every process in the command's process group,
 and wakes any that's paused. So the service may be behind a start script. They get 5 s, and what they
 print is logged and counted. The relay ends as soon as all have gone, and kills those that remain at 5 s.
-A process that has left the group, as by `setsid` or a shell's job control, is neither stopped nor waited
-for. A helper process, `flood-keeper`, holds the service's terminal, and ends with the relay.
+A helper process, `flood-keeper`, holds the service's terminal, and ends with the relay.
 
 The signals that end the relay cleanly are SIGTERM, SIGINT, SIGHUP, SIGQUIT, SIGUSR1, SIGUSR2 and
 SIGALRM, and also SIGVTALRM, SIGPROF, SIGXCPU, SIGIO, SIGPWR and the real-time ones. It stops the service,
@@ -69,8 +80,8 @@ given. Some indexes and sums are checked at run time.
   next frame, in order. Each frame is written, unless the terminal has been lost.
 
 It's only tested that all of the service's output gets read, that a write to the log which is tried
-again repeats nothing, that removing a line's escape sequences leaves the rest of it, that a working
-terminal isn't taken for lost, and that a frame's bytes put those lines on the screen.
+again repeats nothing, that removing a line's escape sequences leaves the rest of it, that a working or
+stalled terminal isn't taken for lost, and that a frame's bytes put those lines on the screen.
 
 **New messages.** It's proved that:
 - A line that fits no template is shown, where fitting is the first rule on folding in NOTES.md.
@@ -102,3 +113,6 @@ stays put is only tested, and so are the other commands, and how the counters an
 **The log** is only tested to be complete after Ctrl-C, a signal, a hangup or a full disk, and under
 simulated faults, whenever the relay ends with the service's own exit code. If another program adds to
 it, empties it or removes it, it's tested that later output still goes at its end.
+
+**Stopping** is only tested, with real processes: that the whole group gets its 5 s, even behind a script
+or paused, that none of it is left running, and that each signal above leaves your terminal as it was.
