@@ -48,8 +48,8 @@ any other failure, such as no terminal or an incomplete log.
   such as `at UNKNOWN` among 17 depots. `:follow UNKNOWN` shows it.
 - Counters are never dropped, so memory grows with them. 100 counters of 32,000-word lines took 740 MB.
 - `:open` reaches back 200 lines, and `:follow` starts from the command. The rest is in the log.
-- A process that has left the command's process group, as by `setsid` or a shell's job control, is
-  neither stopped nor waited for.
+- A process that has left the command's process group, as by `setsid` or a shell's job control, isn't
+  asked to stop, or waited for.
 
 ## Stopping it
 
