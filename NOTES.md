@@ -2,18 +2,22 @@
 
 ## Open questions
 
-None.
+- A line of over 64 KiB joins the totals with its first part, before it has ended. Should a search cover it then? It doesn't, since a search never finds an unfinished line. So its title gives one line fewer than the totals do, and after `:follow`, only the rest of that line is shown.
+- If the log is cut short at a line that's over 1,000,000 lines old, may up to 36 KiB before the cut count as not searched? It does. To tell those lines from another program's, the relay would need memory for every line of the run.
 
 ## Rules that must always hold
 
 1. The lines that I was shown plus the lines in the counters equal the lines that the service printed.
 2. The first line of a new template is never folded.
 3. A line that names a parcel that I follow is never folded.
-4. Ctrl-C reaches the service promptly, however much it prints and however slow my terminal is.
+4. Ctrl-C reaches the service promptly, however much it prints, however slow my terminal is and however long a search takes.
 5. The log has every byte that the service printed, in order, and nothing is folded until it's there.
 6. What I type stays in one place, and nothing that the service prints can disturb it.
 7. When I stop the relay, the service gets its 5 s to finish, with or without a start script, and its last words are in the log.
 8. After such a stop, nothing that the relay may signal in the command's process group is still running, and my terminal is as I left it.
+9. A search counts every line that it covers and that has my words, once, and no other line, or else it says how many it couldn't search.
+10. Each line that names a parcel is either covered by the search that `:follow` starts, or shown after that command, and none is both.
+11. A search changes no total, no counter, nothing about what's folded and nothing in the log, and the relay never waits for one before it ends.
 
 ## Other rules
 
@@ -37,6 +41,13 @@ Lines and the screen:
 - A new template's line is bold, and a followed parcel's is yellow. Typed lines and the relay's notes aren't counted or logged.
 - Up to 8 counters are drawn, in a quarter of the screen, with active and large ones first.
 - If the terminal can't keep up with the lines to be shown, the service waits, unless it's being stopped. None is dropped, unless the terminal closes, fails a write, or stalls for 1 s after a signal.
+
+Searching:
+- A search's words are split at spaces and tabs. They may overlap in a line, and a repeated one needn't be there twice.
+- The percentage is of the lines covered. A command that's refused, such as `:open` of a counter that isn't there, leaves a search or its results open.
+- A line is still found if another program added to the log in the middle of it. It's not searched if any part of it has gone, even just its line feed.
+- A read that fails costs that search the lines in up to 36 KiB of the log. The next search tries them again.
+- A log that's removed or replaced is searched until the next output, and then let go, to free its space. Earlier lines are then only searched if the new file has them in the same places.
 
 Input and ending:
 - A typed line of over 4,095 bytes is refused, since the service's terminal would cut it short.
