@@ -4,6 +4,10 @@ import cores
 import file_details
 import io
 import unix { FileControl }
+import ./log_index { LogIndex, Place, Span }
+
+// How much of what others have added during a write is looked through to find where it went.
+const max_rival_bytes = 1 << 20
 
 pub type Transcript {
   path: Path,
@@ -14,13 +18,20 @@ pub type Transcript {
   pub readonly added: ProofOnly<List<u8>> = proof_only([]),
 }
 
+// What `read_back` needs, since it runs in another task than the one that has the Transcript.
+type Written { reader: io.File? = none, index: LogIndex = LogIndex.new() }
+
+shared port Logged = Written { set_reader, take_reader, return_reader, add, span_from, intact_size }
+default Logged = Written {}
+
 // Adds to the file if it's already there. Fails as busy if another relay is writing it.
 pub fn Transcript.open(path: Path) -> Transcript {
-  (file, appender) = open_locked(path)
+  (file, appender, reader) = open_locked(path)
+  Logged.set_reader(reader)
   Transcript { path, file, appender }
 }
 
-fn open_locked(path: Path) -> (io.File, io.File) {
+fn open_locked(path: Path) -> (io.File, io.File, io.File) {
   file = io.open_to_write(path)
   file.lock(wait: 0s)
   appender = match FileControl.open_append(:path(path), 0o666) {
@@ -28,7 +39,7 @@ fn open_locked(path: Path) -> (io.File, io.File) {
     :failed(reason) => fail file.error(reason)
   }
 
-  (file, appender)
+  (file, appender, io.open(path))
 }
 
 pub fn Transcript.name(self) -> Str { @file.name }
@@ -51,7 +62,9 @@ pub fn Transcript.add(edit self, bytes: [u8]) {
   // Another thread waits for the disk, so that a slow one doesn't hold up the keyboard.
   if cores.without_blocking(() => file_details.metadata_of(@file).links) == 0 {
     // The log has been removed or replaced.
-    (@file, @appender) = cores.without_blocking(() => open_locked(@path))
+    (file, appender, reader) = cores.without_blocking(() => open_locked(@path))
+    (@file, @appender) = (file, appender)
+    Logged.set_reader(reader)
   }
 
   (start, written) = cores.without_blocking(() => @find_place(bytes))
@@ -61,6 +74,8 @@ pub fn Transcript.add(edit self, bytes: [u8]) {
     fail @file.error(reason)
   }
 
+  // The write has succeeded, and mustn't be tried again. A wrong offset only fails its checksum.
+  Logged.add(bytes, cores.without_blocking(() => @find_written(bytes, start)) catch _ { start })
   @failed_at = none
   @added = proof_only(@added + bytes)
 }
@@ -78,8 +93,57 @@ fn Transcript.find_place(self, bytes: [u8]) -> (Size, Size) {
   (end, 0)
 }
 
+// Returns where the bytes went, since another program may have added to the log or cut it after
+// `expected` was its end.
+fn Transcript.find_written(self, bytes: [u8], expected: Size) -> Size {
+  latest = max(@file.size() - bytes.size, 0)
+  if latest > expected
+      and @file.read_exact(expected, min(latest - expected, max_rival_bytes) + bytes.size)
+        is some(added)
+      and added.find_bytes(bytes) is some(distance) {
+    return expected + distance
+  }
+
+  latest
+}
+
 pub fn Transcript.sync(self) { @file.sync() }
 
 pub fn Transcript.give_up(edit self, why: Str) {
   if @failure is none { @failure = why }
 }
+
+// Some of this run's output, and where to go on from. Any output in between can't be read back.
+pub data Excerpt { start: Place, bytes: List<u8>, next: Size }
+
+// Reads on from this many bytes into the output. Returns none if the log has no more of it.
+pub fn read_back(from: Size) -> Excerpt? {
+  span = try Logged.span_from(from)
+  file = Logged.take_reader() else panic("one task reads back, once the log is open")
+
+  // What a failed read leaves out is missed like any other output that has gone.
+  var bytes = cores.without_blocking(() => read_span(file, span)) catch _ { List<u8>() }
+  Logged.return_reader(file)
+  bytes.truncate(Logged.intact_size(span, bytes))
+  Excerpt { start: span.start, bytes, next: span.start.bytes + span.size }
+}
+
+// The result is short if the file ends first.
+fn read_span(file: io.File, span: Span) -> List<u8> {
+  var bytes = List.filled(span.size, u8(0))
+  size = file.read_at(span.offset, edit bytes)
+  bytes.truncate(size)
+  bytes
+}
+
+// The earlier file is let go, since removing a log has to free its space.
+fn Written.set_reader(edit self, take file: io.File) { @reader = file }
+fn Written.take_reader(edit self) -> io.File? { @reader.take() }
+
+fn Written.return_reader(edit self, take file: io.File) {
+  if @reader is none { @reader = file }
+}
+
+fn Written.add(edit self, output: [u8], offset: Size) { @index.add(output, offset) }
+fn Written.span_from(self, bytes: Size) -> Span? { @index.span_from(bytes) }
+fn Written.intact_size(self, span: Span, found: [u8]) -> Size { @index.intact_size(span, found) }

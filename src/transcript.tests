@@ -76,3 +76,79 @@ test "output goes at the end of the log and changes nothing else, whatever other
     }
   }
 }
+
+// All that can be read back, with a ? for each byte that's missing before the last one.
+fn read_all_back() -> Text {
+  var output = List<u8>(), from = 0
+  while read_back(from) is some(excerpt) {
+    if not excerpt.bytes.is_empty() { output.grow_to(excerpt.start.bytes, '?') }
+    output.extend(excerpt.bytes)
+    from = excerpt.next
+  }
+
+  output.utf8_lossy()
+}
+
+test "only this run's output is read back" {
+  io.save("log", "earlier\n")
+  var transcript = Transcript.open("log")
+  transcript.add("one\ntw")
+  io.open_to_write("log").add("a note\n")
+  transcript.add("o\n")
+  expect read_all_back() == "one\ntwo\n"
+}
+
+test "what takes the place of output that was cut off isn't read back" {
+  var transcript = Transcript.open("log")
+  transcript.add("one\ntwo\n")
+  io.open_to_write("log").resize(each(4, 5))
+  io.open_to_write("log").add(each("", "!\n", "a longer note\n"))
+  transcript.add("three\n")
+  expect read_all_back() == "one\n????three\n"
+}
+
+test "a renamed or copied log is read back, and a removed one is let go" {
+  var transcript = Transcript.open("log")
+  transcript.add("one\n")
+  open_files = Fs.open_count()
+  io.save("log", "one\n")
+  transcript.add("two\n")
+  io.rename("log", "log.1")
+  transcript.add("six\n")
+  expect read_all_back() == "one\ntwo\nsix\n"
+
+  io.remove("log.1")
+  FileControl.append.answer_next(:failed(:full))
+  expect transcript.add("ten\n") fails io.Error { reason: :full, .. }
+  expect Fs.open_count() == open_files
+  transcript.add("ten\n")
+  expect read_all_back() == "????????????ten\n"
+}
+
+test "a write that was tried again is read back once" {
+  var transcript = Transcript.open("log")
+  transcript.add("one\n")
+  Fs.free_bytes = each(0..4)
+  expect transcript.add("two\n") fails io.Error { reason: :full, .. }
+  Fs.free_bytes = 100
+  io.open_to_write("log").add(each("", "!"))
+  transcript.add("two\n")
+  expect read_all_back() == "one\ntwo\n"
+}
+
+test "a read that fails loses just its span, and just that once" {
+  var transcript = Transcript.open("log")
+  first = "x".repeat(32 << 10)
+  transcript.add(first)
+  transcript.add("two\n")
+  Disk.read_at_yielding.answer_next(each(:failed(:other), :timed_out))
+  expect read_all_back() == "?".repeat(first.size) + "two\n"
+  expect read_all_back() == first + "two\n"
+}
+
+test "a write is found if the log changed while it was being made" {
+  transcript = Transcript.open("log")
+  (log, offset) = each(("one\nnote\ntwo\n", 9), ("one\ntwo\nnote\n", 4), ("two\n", 0))
+  io.open_to_write("log").add(log)
+  expect transcript.find_written("two\n", 4) == offset
+}
