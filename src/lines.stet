@@ -131,8 +131,9 @@ const control_bytes = ascii_set_where(c => (c < ' ' and c != '\t') or c == 0x7f)
 
 // Returns a line's text without its escape sequences and control characters. A carriage return
 // inside the line becomes a space, so that what it would have overwritten is still seen.
-pub fn plain_text(line: [u8]) -> Text {
-  bytes = line.trim_chars("\r")
+pub fn plain_text(line: [u8]) -> Text { without_controls(line.trim_chars("\r")).utf8_lossy() }
+
+pub fn without_controls(bytes: [u8]) -> List<u8> {
   var kept = List<u8>(), at = 0
   while bytes[at..].find_in(control_bytes) is some(distance) {
     kept.extend(bytes[at..at + distance])
@@ -142,7 +143,18 @@ pub fn plain_text(line: [u8]) -> Text {
   }
 
   kept.extend(bytes[at..])
-  kept.utf8_lossy()
+  kept
+}
+
+// Returns where the escape sequence begins that more bytes could still end, or else the size.
+pub fn open_sequence_at(bytes: [u8]) -> Size {
+  ended = concat([bytes, "\\\x07"])  // One of these two ends any kind of sequence.
+  var at = bytes.find_or_end(escape)
+  while at < bytes.size and at + sequence_size(ended[at..]) <= bytes.size {
+    at += 1 + bytes[at + 1..].find_or_end(escape)
+  }
+
+  at
 }
 
 // Returns the size of the escape sequence that begins `bytes`. One that never ends counts as just

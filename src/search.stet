@@ -2,6 +2,7 @@
 
 import ./lines
 import ./log_index { Place }
+import ./long_lines
 import ./results { Line, Query, Results }
 
 pub type Search {
@@ -9,7 +10,8 @@ pub type Search {
   bytes_passed: Size = 0,
   lines_passed: Size = 0,
   unfinished: List<u8> = [],
-  is_whole: Bool = true,  // Whether nothing is missing from the unfinished line.
+  first_part: Text? = none,  // If it has one, `unfinished` has been condensed.
+  is_whole: Bool = true,     // Whether nothing is missing from the unfinished line.
 }
 
 pub fn Search.new(take query: Query) -> Search { Search { results: Results.new(query) } }
@@ -31,7 +33,7 @@ pub fn Search.read(edit self, start: Place, bytes: [u8]) {
   var at = 0
   while at < bytes.size and not @is_done() {
     end = at + bytes[at..].find_or_end('\n')
-    if @is_whole { @unfinished.extend(bytes[at..end]) }
+    if @is_whole { @extend_line(bytes[at..end]) }
     if end < bytes.size { @end_line() }
     at = end + 1
   }
@@ -39,13 +41,22 @@ pub fn Search.read(edit self, start: Place, bytes: [u8]) {
 
 fn Search.start_line(edit self, is_whole: Bool) {
   @unfinished.clear()
+  @first_part = none
   @is_whole = is_whole
+}
+
+fn Search.extend_line(edit self, bytes: [u8]) {
+  @unfinished.extend(bytes)
+  if @unfinished.size <= lines.max_line_bytes { return }
+  if @first_part is none { @first_part = long_lines.first_part(@unfinished) }
+  @unfinished = long_lines.condense(@unfinished, @results.lower_words)
 }
 
 fn Search.end_line(edit self) {
   @lines_passed += 1
   if @is_whole {
-    @results.consider(Line { number: @lines_passed, text: lines.plain_text(@unfinished) })
+    text = lines.plain_text(@unfinished)
+    @results.consider(Line { number: @lines_passed, text, first_part: @first_part.take() })
   }
 
   @start_line(is_whole: true)

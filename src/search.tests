@@ -36,6 +36,32 @@ test "the end of a line whose start has gone isn't searched" {
   expect search_log(["PK7"], 3) == ["1 of 3 found, 2 not searched: PK7", "3: PK7 back"]
 }
 
+fn log_in_reads(output: Str) {
+  var log = Transcript.open("log")
+  for bytes in output.bytes.chunks(4096) { log.add(bytes) }
+}
+
+test "a long line is matched as a whole, and listed once, cut short" {
+  start = "x".repeat(65_534)
+  log_in_reads("{start}PK7{"x".repeat(100_000)}end\nPK7\nend\n")
+  expect search_log(["end", "PK7"], 1) == ["1 of 1 found: end PK7", "1: {start}PK..."]
+  expect search_log(["end", "PK7"], 3)[0] == "1 of 3 found: end PK7"
+  expect search_log(["PK7"], 3)[2] == "2: PK7"
+}
+
+test "only a line of over 64 KiB is cut short, and not inside a character or a sequence" {
+  start = "x".repeat(65_533)
+  (rest, listed) = each(("PK7", "PK7"), ("PK7!", "PK7..."), ("PKé", "PK..."), ("\x1b[1mPK", "..."))
+  log_in_reads("{start}{rest}\n")
+  expect search_log(["xpk"], 1) == ["1 of 1 found: xpk", "1: {start}{listed}"]
+}
+
+test "an escape sequence of any length hides its text, but only if it ends" {
+  (ending, found) = each(("\x07", 0), ("", 1))
+  log_in_reads("\x1b]0;{"x".repeat(70_000)}PK7{"x".repeat(70_000)}{ending}\n")
+  expect search_log(["PK7"], 1)[0] == "{found} of 1 found: PK7"
+}
+
 table Fragment | text: Str {
   both         | "york PK7\n"
   parcel       | "pk7"
