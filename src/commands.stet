@@ -1,11 +1,20 @@
 // A typed line that begins with a colon is for the relay, and any other is for the service.
 
-pub type Request = send(Text) | open(Int) | follow(Text) | unfollow(Text?) | counters | quit | help
+pub type Request =
+  | send(Text)
+  | open(Int)
+  | search(List<Text>)
+  | follow(Text)
+  | unfollow(Text?)
+  | counters
+  | quit
+  | help
 
 pub data Mistake { advice: Text }
 
 table Command | usage: Str           | purpose: Str {
   open        | ":open NUMBER"       | "read the latest lines that a counter has folded"
+  search      | ":search WORD..."    | "find the lines so far that have all the words"
   follow      | ":follow PARCEL"     | "show every line that names the parcel"
   unfollow    | ":unfollow [PARCEL]" | "stop following it, or all of them"
   counters    | ":counters"          | "list every counter"
@@ -24,6 +33,7 @@ pub fn parse(line: Str) -> Request {
   operands = words[min(words.size, 1)..]
   match (command, operands) {
     (:open, [word]) if word.trim_prefix("#").to_int() is some(number) => :open(number)
+    (:search, [_, ..]) => :search(operands.map(word => word))
     (:follow, [parcel]) => :follow(parcel)
     (:unfollow, [parcel]) => :unfollow(parcel)
     (:unfollow, []) => :unfollow(none)
@@ -53,6 +63,8 @@ expect parse("::follow") == :send(":follow")
 expect parse(":follow  PK7 ") == :follow("PK7")
 expect parse(":o #12") == :open(12)
 expect parse(":open x") fails Mistake { advice: "usage: :open NUMBER" }
+expect parse(":s failed  York") == :search(["failed", "York"])
+expect parse(":search") fails Mistake { advice: "usage: :search WORD..." }
 expect parse(":u") == :unfollow(none)
 expect parse(":") == :help
 expect parse(":follow") fails Mistake { advice: "usage: :follow PARCEL" }

@@ -15,7 +15,7 @@ pub spec fn Piece.starts_line(self) -> Bool { self is not :more_of_long_line(_) 
 
 pub type Splitter {
   unfinished: List<u8> = [],
-  is_in_long_line: Bool = false,
+  pub readonly is_in_long_line: Bool = false,
   pub readonly output: ProofOnly<List<u8>> = proof_only([]),     // All that it has been given.
   pub readonly pieces: ProofOnly<List<Piece>> = proof_only([]),  // All that it has returned.
   sources: ProofOnly<List<Source>> = proof_only([]),             // What each piece was made from.

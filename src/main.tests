@@ -86,6 +86,51 @@ test "a command is typed and answered while the flood goes on" {
   })
 }
 
+test "a search finds shown and folded lines, and changes nothing" {
+  with_relay([:stdout(scans(1000, 3000)), :sleep(1h)], flood => {
+    expect comes_to_show(flood, "2,000 received = 9 shown + 1,991 folded")
+    flood.type_text(":search 000 YORK\r")
+    expect comes_to_show(flood, "\n 2 of 2,000 found: 000 YORK |")
+    expect screen_of(flood).contains(
+      "\n1: scan PK1000 at York\n1,001: scan PK2000 at York\n 2,000 received = 9 shown + 1,991 folded"
+    )
+    expect read_file("log") == scans(1000, 3000) and Exec.stdin_of(0) == ""
+  })
+}
+
+// Starts a search whose first read of the log doesn't return.
+fn with_stalled_search(scene: fn(HostProcess)) {
+  with_relay([:stdout(scans(1000, 1100)), :sleep(1h)], flood => {
+    expect comes_to_show(flood, "100 received")
+    main_host().edit_disk(disk => _ = disk.stall("log"))
+    flood.type_text(":s york\r")
+    _ = tasks.sleep(2s)
+    expect screen_of(flood).contains("searching 0%: york")
+    scene(flood)
+  })
+}
+
+test "Ctrl-C and :quit don't wait for a search" {
+  with_stalled_search(flood => {
+    flood.type_text("\x03")
+    expect becomes_true(10ms, () => Exec.stdin_of(0) == "\x03")
+    flood.type_text(":quit\r")
+    expect becomes_true(10ms, () => Exec.signals.first() == :term)
+  })
+}
+
+test "a search that's abandoned during a read gives no results, and the next one does" {
+  with_stalled_search(flood => {
+    flood.type_text(each("\x1b", ":o 1\r", ""))
+    _ = tasks.sleep(1s)
+    flood.type_text(":s PK1042\r")
+    _ = tasks.sleep(1s)
+    main_host().edit_disk(disk => _ = disk.stall(none))
+    expect comes_to_show(flood, "1 of 100 found: PK1042")
+    expect not flood.terminal_output().contains("100 of 100")
+  })
+}
+
 test "the service's terminal follows the size of the real one" {
   with_relay([:sleep(1m)], flood => {
     expect comes_to_show(flood, "0 received")

@@ -8,6 +8,8 @@ import terminal
 import unix
 import extra/tui
 import ./keyboard { Keyboard, SignalKey }
+import ./results { Query, Results }
+import ./search
 import ./service { Exit, Service }
 import ./session { Session }
 import ./transcript { Transcript }
@@ -36,6 +38,7 @@ const batch_size = 256
 
 const needs_sending = tasks.Notify.new()
 const needs_drawing = tasks.Notify.new()
+const search_changed = tasks.Notify.new()
 const progressed = tasks.Notify.new()
 
 // The relay goes through these in order.
@@ -56,6 +59,10 @@ shared port Relay = State {
   mark_sent,
   resize,
   set_alarm,
+  wanted_search,
+  wants_search,
+  show_progress,
+  show_results,
   draw,
   close,
   has_room,
@@ -100,6 +107,7 @@ fn run_tasks(service: Service, edit transcript: Transcript, screen: terminal.Scr
       () => read_keys(service),
       () => send_input(service),
       () => track_size(service, screen),
+      run_searches,
     ),
   )
 
@@ -240,6 +248,18 @@ fn track_size(service: Service, screen: terminal.Screen) {
   }
 }
 
+// An abandoned search is canceled, so that nothing waits for its read of a slow disk.
+fn run_searches() {
+  while search_changed.wait_for_item(() => Relay.wanted_search()) is :ok((number, query)) {
+    tasks.cancel_when(
+      () => if search.run(query, percent => Relay.show_progress(number, percent)) is some(found) {
+        Relay.show_results(number, found)
+      },
+      () => _ = search_changed.wait_until(() => not Relay.wants_search(number)),
+    )
+  }
+}
+
 // Frames are still made after the terminal is lost, so that the service is never left waiting for
 // it.
 fn paint() {
@@ -305,6 +325,7 @@ fn State.press(edit self, event: tui.Event, now: MonotonicTime) {
   @session.press(event, now)
   progressed.wake_all()
   needs_sending.wake_all()
+  search_changed.wake_all()
   @redraw()
 }
 
@@ -324,6 +345,19 @@ fn State.resize(edit self, size: (Int, Int)) {
 
 fn State.set_alarm(edit self, take alarm: Text?) {
   @session.set_alarm(alarm)
+  @redraw()
+}
+
+fn State.wanted_search(self) -> (Int, Query)? { @session.wanted_search() }
+fn State.wants_search(self, number: Int) -> Bool { @session.wants_search(number) }
+
+fn State.show_progress(edit self, number: Int, percent: Int) {
+  @session.show_progress(number, percent)
+  @redraw()
+}
+
+fn State.show_results(edit self, number: Int, take found: Results) {
+  @session.show_results(number, found)
   @redraw()
 }
 

@@ -1,11 +1,26 @@
 // Puts the output that's read back from the log together into lines, and searches the whole ones.
 
+import tasks
 import ./lines
 import ./log_index { Place }
 import ./long_lines
 import ./results { Line, Query, Results }
+import ./transcript
 
-pub type Search {
+// Reports the percentage that's done as it goes. Returns none if it's canceled.
+pub fn run(query: Query, report: fn(Int)) -> Results? {
+  var search = Search { results: Results.new(query) }, from = 0
+  while not search.is_done() and transcript.read_back(from) is some(excerpt) {
+    search.read(excerpt.start, excerpt.bytes)
+    from = excerpt.next
+    if not search.is_done() { report(search.lines_passed * 100 / query.covered) }
+    if not tasks.yield_now() { return none }
+  }
+
+  take search.results
+}
+
+type Search {
   results: Results,
   bytes_passed: Size = 0,
   lines_passed: Size = 0,
@@ -14,16 +29,10 @@ pub type Search {
   is_whole: Bool = true,     // Whether nothing is missing from the unfinished line.
 }
 
-pub fn Search.new(take query: Query) -> Search { Search { results: Results.new(query) } }
-
-pub fn Search.is_done(self) -> Bool { @lines_passed >= @results.query.covered }
-
-pub fn Search.percent(self) -> Int {
-  if @is_done() { 100 } else { @lines_passed * 100 / @results.query.covered }
-}
+fn Search.is_done(self) -> Bool { @lines_passed >= @results.query.covered }
 
 // Takes the output from `start` on. Any between there and the last call's is missing.
-pub fn Search.read(edit self, start: Place, bytes: [u8]) {
+fn Search.read(edit self, start: Place, bytes: [u8]) {
   require start.lines >= @lines_passed
 
   if start.bytes != @bytes_passed { @start_line(is_whole: start.starts_line) }
@@ -61,5 +70,3 @@ fn Search.end_line(edit self) {
 
   @start_line(is_whole: true)
 }
-
-pub fn Search.into_results(take self) -> Results { take @results }

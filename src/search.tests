@@ -7,13 +7,7 @@ with Fs, Disk, FileInfo, FileControl = FakeDisk.new()
 
 // Returns the title, and then the list.
 fn search_log(words: List<Text>, covered: Size) -> List<Text> {
-  var search = Search.new(Query { words, covered }), from = 0
-  while not search.is_done() and transcript.read_back(from) is some(excerpt) {
-    search.read(excerpt.start, excerpt.bytes)
-    from = excerpt.next
-  }
-
-  results = search.into_results()
+  results = run(Query { words, covered }, _ => {}) else panic("nothing cancels it")
   [results.title()] + results.into_list()
 }
 

@@ -7,6 +7,7 @@ import ./dashboard { Rates }
 import ./folding { Folder }
 import ./keyboard { SignalKey }
 import ./lines { Piece, Splitter }
+import ./results { Query, Results }
 import ./screen { Footer, Screen, row }
 import ./viewer { Viewer }
 
@@ -26,6 +27,7 @@ pub type Session {
   pub readonly unsent: List<u8> = [],  // What has been typed, and the service has yet to take.
   pub readonly is_quitting: Bool = false,
   viewer: Viewer? = none,
+  latest_search: Int = 0,  // Searches are numbered, so that an abandoned one's reports are ignored.
   alarm: Text? = none,
 }
   // Each line of the output has reached the folder once, in order, and has been counted.
@@ -137,6 +139,7 @@ fn Session.submit(edit self, now: MonotonicTime) {
       @folder.expect_reply(now)
     }
     :open(number) => @open(number)
+    :search(words) => @search(words)
     :follow(parcel) => @folder.follow(parcel)
     :unfollow(some(parcel)) => if not @folder.unfollow(parcel) {
       @note("{parcel} isn't being followed")
@@ -160,6 +163,33 @@ fn Session.open(edit self, number: Int) {
   @viewer = Viewer.open(number, @folder.counters[number - 1], @screen.columns)
 }
 
+fn Session.search(edit self, take words: List<Text>) {
+  // A long line is counted with its first part, but isn't covered until it ends.
+  covered = @folder.received - Int(@splitter.is_in_long_line)
+  @latest_search += 1
+  @viewer = Viewer.of_search(Query { words, covered }, 0, @screen.columns)
+}
+
+// Returns the search whose results are awaited, and its number.
+pub fn Session.wanted_search(self) -> (Int, Query)? {
+  :search(query, _) = (try @viewer).subject else return none
+  (@latest_search, query)
+}
+
+pub fn Session.wants_search(self, number: Int) -> Bool {
+  number == @latest_search and @viewer?.subject is some(:search(_, _))
+}
+
+pub fn Session.show_progress(edit self, number: Int, percent: Int) {
+  if @wanted_search() is some((wanted, query)) and wanted == number {
+    @viewer = Viewer.of_search(query, percent, @screen.columns)
+  }
+}
+
+pub fn Session.show_results(edit self, number: Int, take found: Results) {
+  if @wants_search(number) { @viewer = Viewer.of_results(found, @screen.columns) }
+}
+
 fn Session.viewer_height(self) -> Size { max(@screen.rows / 3, 1) }
 
 fn Session.page_up(edit self) {
@@ -167,10 +197,14 @@ fn Session.page_up(edit self) {
   if edit @viewer is some(viewer) { viewer.page_up(height) }
 }
 
-// Going past the last line fetches the ones that have been folded since.
+// Going past a counter's last line fetches the ones that have been folded since.
 fn Session.page_down(edit self) {
   height = @viewer_height()
-  if edit @viewer is some(viewer) and not viewer.page_down(height) { @open(viewer.number) }
+  if edit @viewer is some(viewer)
+      and not viewer.page_down(height)
+      and viewer.subject is :counter(number, _) {
+    @open(number)
+  }
 }
 
 fn Session.list_counters(edit self) {
@@ -234,9 +268,7 @@ fn Session.footer(edit self, now: MonotonicTime) -> Footer {
   var rows = dashboard.counter_rows(@folder, @rates, min(@screen.rows / 4, max_counter_rows), now)
   status = dashboard.status_row(@folder, rows.size, @screen.columns)
   height = @viewer_height()
-  if edit @viewer is some(viewer) {
-    rows.append(viewer.draw(@folder.counters[viewer.number - 1], height))
-  }
+  if edit @viewer is some(viewer) { rows.append(viewer.draw(@folder.counters, height)) }
 
   rows.push(status)
   if @alarm is some(alarm) {

@@ -125,6 +125,9 @@ test "the relay answers its own commands, and the service gets none of them" {
   (keys, answer) = each(
     (":counters\r", "> :counters\n #1         91           scan * at York\n"),
     (":help\r", "flood: :follow PARCEL"),
+    (":help\r", "flood: :search WORD..."),
+    (":s\r", "flood: usage: :search WORD...\n"),
+    (":s PK1  York\r", "\n searching 0%: PK1 York |"),
     (":unfollow PK1\r", "flood: PK1 isn't being followed"),
     (":fallow PK1\r", "flood: there's no command :fallow"),
   )
@@ -158,10 +161,70 @@ test "an open counter wraps its lines, so that all of each can be read" {
   expect desk.look().contains("word end\n 4 received")
 }
 
+fn Desk.search(edit self, keys: Str) -> (Int, Query) {
+  @type_keys(keys)
+  @session.wanted_search() else panic("those keys start a search")
+}
+
+// What the search finds if the lines are those of `flood(1, …)`.
+fn results_for(query: Query) -> Results {
+  var found = Results.new(query)
+  for number in 1..=query.covered {
+    found.consider(results.Line { number, text: "scan PK{number} at York" })
+  }
+
+  found
+}
+
+test "results take a counter's place, hold still, page to their ends and close" {
+  var desk = Desk.new()
+  desk.flood(1, 21)
+  (number, query) = desk.search(":open 1\r:s york\r")
+  desk.flood(21, 31)
+  desk.session.show_progress(number, 40)
+  expect desk.look().contains("\n searching 40%: york | Esc abandons\n 30 received")
+
+  desk.session.show_results(number, results_for(query))
+  desk.flood(31, 41)
+  last_page = desk.look()
+  expect last_page.contains("\n 20 of 20 found: york |") and not last_page.contains("#1: last")
+  expect last_page.contains("\n20: scan PK20 at York\n 40 received = 9 shown + 31 folded")
+
+  desk.type_keys("\x1b[5~".repeat(9))
+  expect desk.look().contains("\n1: scan PK1 at York\n")
+  desk.type_keys("\x1b[6~".repeat(9))
+  expect desk.look() == last_page and desk.session.wanted_search() is none
+  desk.type_keys("\x1b")
+  expect not desk.look().contains("found")
+}
+
+test "an abandoned search is never heard of again" {
+  var desk = Desk.new()
+  desk.flood(1, 21)
+  (number, query) = desk.search(":s york\r")
+  desk.type_keys(":s\r:open 9\r\x1b[5~\x1b[6~status\r\x03")
+  expect desk.session.wants_search(number)
+
+  desk.type_keys(each("\x1b", ":open 1\r", ":s york\r"))
+  before = desk.look()
+  desk.session.show_progress(number, 40)
+  desk.session.show_results(number, results_for(query))
+  expect desk.look() == before and not desk.session.wants_search(number)
+}
+
+test "a search doesn't cover an unfinished line, however long" {
+  var desk = Desk.new()
+  desk.session.receive("one\n" + "x".repeat(each(1, 70_000)), desk.now)
+  expect desk.search(":s x\r").1.covered == 1
+  desk.session.receive("\n", desk.now)
+  expect desk.search(":s x\r").1.covered == 2
+}
+
 table Keys | text: Str {
   open     | ":open 1\r"
   open_bad | ":open -9223372036854775808\r"
   follow   | ":follow PK1\r"
+  search   | ":search PK1\r"
   help     | ":help\r"
   up       | "\x1b[5~"
   down     | "\x1b[6~"

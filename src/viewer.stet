@@ -1,16 +1,21 @@
-// An open counter. It holds a copy of the counter's latest lines, which stays still to be read
-// while the flood goes on.
+// An open counter or search. It holds a copy of the lines, which stays still to be read while the
+// flood goes on.
 
 import extra/tui
 import ./dashboard
 import ./folding { Counter }
+import ./results { Query, Results }
 import ./screen { Row }
+
+pub type Subject =
+  | counter(number: Int, count: Int)  // It had this count when it was opened.
+  | search(query: Query, percent: Int)
+  | results(title: Text)
 
 // Lines are wrapped only as they come into view. Wrapping them all at once would keep Ctrl-C
 // waiting.
 pub type Viewer {
-  pub readonly number: Int,
-  count: Int,  // The counter's count when it was opened.
+  pub readonly subject: Subject,
   lines: List<Text>,
   columns: Size,
   wrapped: Size = 0,     // How many of the last lines have been wrapped.
@@ -19,7 +24,19 @@ pub type Viewer {
 }
 
 pub fn Viewer.open(number: Int, counter: Counter, columns: Size) -> Viewer {
-  Viewer { number, count: counter.count, lines: counter.latest.map(line => line), columns }
+  Viewer {
+    subject: :counter(number, counter.count),
+    lines: counter.latest.map(line => line),
+    columns,
+  }
+}
+
+pub fn Viewer.of_search(take query: Query, percent: Int, columns: Size) -> Viewer {
+  Viewer { subject: :search(query, percent), lines: [], columns }
+}
+
+pub fn Viewer.of_results(take found: Results, columns: Size) -> Viewer {
+  Viewer { subject: :results(found.title()), lines: found.into_list(), columns }
 }
 
 pub fn Viewer.resize(edit self, columns: Size) {
@@ -49,13 +66,23 @@ pub fn Viewer.page_down(edit self, height: Size) -> Bool {
   replace(edit @rows_below, max(@rows_below - height, 0)) > 0
 }
 
-// Returns a title, and at most `height` rows below it. `counter` is the counter as it is now.
-pub fn Viewer.draw(edit self, counter: Counter, height: Size) -> List<Row> {
+// Returns a title, and at most `height` rows below it. `counters` are as they are now.
+pub fn Viewer.draw(edit self, counters: [Counter], height: Size) -> List<Row> {
   @wrap_back(@rows_below + height)
-  title = "#{@number}: last {@lines.size} of {@count.with_commas()}"
-    + ", {(counter.count - @count).with_commas()} since | PgUp older, PgDn newer, Esc closes"
+  title = @title(counters)
   page = @rows[..@rows.size - @rows_below].last_items(height)
   var drawn: List<Row> = [dashboard.bar(title, @columns, tui.Style { color: :cyan, reverse: true })]
   drawn.extend(page)
   drawn
+}
+
+const paging_keys = "PgUp older, PgDn newer, Esc closes"
+
+fn Viewer.title(self, counters: [Counter]) -> Text {
+  match @subject {
+    :counter(number, count) => "#{number}: last {@lines.size} of {count.with_commas()}"
+      + ", {(counters[number - 1].count - count).with_commas()} since | {paging_keys}"
+    :search(query, percent) => "searching {percent}%: {query.words.join(" ")} | Esc abandons"
+    :results(title) => "{title} | {paging_keys}"
+  }
 }

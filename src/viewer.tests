@@ -6,7 +6,7 @@ test "it pages just as if every line had been wrapped at once" (
 ) {
   height = each(1, 3)
   lines = List.filled_by(word_counts.size, at => "{at} " + "word ".repeat(word_counts[at] % 12))
-  var viewer = Viewer { number: 1, count: 0, lines, columns: 10 }, columns = 10, below = 0
+  var viewer = Viewer { subject: :counter(1, 0), lines, columns: 10 }, columns = 10, below = 0
   for step in steps.first_items(20) {
     if step is :resize(width) { columns = Int(width) % 30 + 1 }
     rows = lines.flat_map(line => tui.wrap(screen.row(line), columns))
@@ -25,7 +25,7 @@ test "it pages just as if every line had been wrapped at once" (
       }
     }
 
-    expect viewer.draw(a_counter(), height)[1..] == rows[..rows.size - below].last_items(height)
+    expect viewer.draw([a_counter()], height)[1..] == rows[..rows.size - below].last_items(height)
   }
 }
 
