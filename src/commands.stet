@@ -15,7 +15,7 @@ pub data Mistake { advice: Text }
 table Command | usage: Str           | purpose: Str {
   open        | ":open NUMBER"       | "read the latest lines that a counter has folded"
   search      | ":search WORD..."    | "find the lines so far that have all the words"
-  follow      | ":follow PARCEL"     | "show every line that names the parcel"
+  follow      | ":follow PARCEL"     | "search for it, and show each later line that names it"
   unfollow    | ":unfollow [PARCEL]" | "stop following it, or all of them"
   counters    | ":counters"          | "list every counter"
   quit        | ":quit"              | "stop the service, and leave"

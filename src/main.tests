@@ -98,6 +98,22 @@ test "a search finds shown and folded lines, and changes nothing" {
   })
 }
 
+test "whenever :follow is typed in a flood, each of its lines is either found or shown after" {
+  bursts = List.filled_by(20, _ => [ScriptStep.stdout(scans(1000, 1050)), :sleep(10ms)])
+  wait = 1ms * each(0, 10, 55, 100, 300)
+  with_relay(bursts.flat_map(pair => pair) + [:sleep(1h)], flood => {
+    _ = tasks.sleep(wait)
+    flood.type_text(":follow PK1042\r")
+    _ = tasks.sleep(2s)
+    (_, some(after)) = flood.terminal_output().cut_text(":follow PK1042") else panic("it's echoed")
+    found = 20 - after.count("scan PK1042 at York\x1b[0m\r\n")
+    expect screen_of(flood)
+      .lines()
+      .any(row => row.starts_with(" {found} of ") and row.contains(" found: PK1042"))
+    expect screen_of(flood).contains("1,000 received")
+  })
+}
+
 // Starts a search whose first read of the log doesn't return.
 fn with_stalled_search(scene: fn(HostProcess)) {
   with_relay([:stdout(scans(1000, 1100)), :sleep(1h)], flood => {
@@ -278,6 +294,21 @@ test "whatever fails, the service's own exit code means that nothing was lost" {
       expect flood.terminal_output().contains(text)
     }
   }))
+}
+
+test "whatever fails, a search finds every line, or says how many it missed" {
+  scenarios.run(main, autostart: false, () => {
+    Exec.register(keeper_program, Script { steps: [:stdout(scans(1000, 1030)), :sleep(1h)] })
+    simulate(() => {
+      flood = start_command("--log log tracker", has_terminal: true)
+      if not comes_to_show(flood, "30 received") { return }
+      flood.type_text(":s york\r")
+      if not comes_to_show(flood, "of 30 found") { return }
+      expect [" 30 of 30 found: york", " 0 of 30 found, 30 not searched: york"].any(
+        title => screen_of(flood).contains(title)
+      )
+    })
+  })
 }
 
 // A torn power loss can leave zeros in any part that wasn't synced yet, as NOTES.md says.

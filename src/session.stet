@@ -140,7 +140,10 @@ fn Session.submit(edit self, now: MonotonicTime) {
     }
     :open(number) => @open(number)
     :search(words) => @search(words)
-    :follow(parcel) => @folder.follow(parcel)
+    :follow(parcel) => {
+      @folder.follow(parcel)
+      @search([parcel])
+    }
     :unfollow(some(parcel)) => if not @folder.unfollow(parcel) {
       @note("{parcel} isn't being followed")
     }

@@ -220,6 +220,22 @@ test "a search doesn't cover an unfinished line, however long" {
   expect desk.search(":s x\r").1.covered == 2
 }
 
+test ":follow searches up to just where it starts to show lines, and goes on once that's closed" {
+  var desk = Desk.new(columns: 80)
+  desk.flood(1, 21)
+  desk.type_keys(each("", ":follow pk21\r\x1b"))
+  line = "scan PK21 at York\n"
+  cut = each(0..line.size + 1)
+  desk.session.receive(line[..cut], desk.now)
+  (_, query) = desk.search(":follow PK21\r")
+  desk.type_keys("\x1b")
+  desk.session.receive(line[cut..], desk.now)
+
+  is_shown_after = desk.look().contains("> :follow PK21\n{line}")
+  expect query == Query { words: ["PK21"], covered: if is_shown_after { 20 } else { 21 } }
+  expect is_shown_after == (cut < line.size)
+}
+
 table Keys | text: Str {
   open     | ":open 1\r"
   open_bad | ":open -9223372036854775808\r"
