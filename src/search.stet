@@ -7,11 +7,19 @@ import ./long_lines
 import ./results { Line, Query, Results }
 import ./transcript
 
+// How many bytes are searched between two chances to read the keyboard. There may be 2,000 words.
+const batch_size = 512
+
 // Reports the percentage that's done as it goes. Returns none if it's canceled.
 pub fn run(query: Query, report: fn(Int)) -> Results? {
   var search = Search { results: Results.new(query) }, from = 0
   while not search.is_done() and transcript.read_back(from) is some(excerpt) {
-    search.read(excerpt.start, excerpt.bytes)
+    search.skip_to(excerpt.start)
+    for batch in excerpt.bytes.chunks(batch_size) {
+      search.read(batch)
+      if not tasks.yield_now() { return none }
+    }
+
     from = excerpt.next
     if not search.is_done() { report(search.lines_passed * 100 / query.covered) }
     if not tasks.yield_now() { return none }
@@ -31,14 +39,17 @@ type Search {
 
 fn Search.is_done(self) -> Bool { @lines_passed >= @results.query.covered }
 
-// Takes the output from `start` on. Any between there and the last call's is missing.
-fn Search.read(edit self, start: Place, bytes: [u8]) {
+// Passes over any output before this place, which is missing.
+fn Search.skip_to(edit self, start: Place) {
   require start.lines >= @lines_passed
 
   if start.bytes != @bytes_passed { @start_line(is_whole: start.starts_line) }
-  @bytes_passed = start.bytes + bytes.size
+  @bytes_passed = start.bytes
   @lines_passed = start.lines
+}
 
+fn Search.read(edit self, bytes: [u8]) {
+  @bytes_passed += bytes.size
   var at = 0
   while at < bytes.size and not @is_done() {
     end = at + bytes[at..].find_or_end('\n')

@@ -1,0 +1,102 @@
+#!/usr/bin/env python3
+"""A long search is quicker than the folding was, takes little memory, and holds nothing up."""
+import itertools, os, statistics, string, sys, time
+from console import ESCAPE, PAGE_UP, Console, listing, write_scans
+
+# Prints the output, notes when each signal arrives, and repeats what's typed.
+with open("service.py", "w") as file:
+    file.write("""
+import os, shutil, signal, sys, time
+def note(*_):
+    with open("time", "w") as file: file.write(str(time.monotonic()))
+    os.rename("time", "signaled")
+signal.signal(signal.SIGINT, note)
+shutil.copyfileobj(open("output", "rb"), sys.stdout.buffer)
+sys.stdout.flush()
+for line in sys.stdin: print("got", line, end="")
+""")
+SERVICE = f"exec {sys.executable} service.py"
+
+
+def start_search(console, words):
+    console.type(f":s {words}\r".encode())
+    console.expect_row("searching")
+
+
+def abandon(console):
+    console.type(ESCAPE)
+    console.read_until(lambda: console.find_row("searching") is None, "the search to close")
+
+
+def check_interrupts(console, name, words):
+    delays = []
+    for _ in range(5):
+        start_search(console, words)
+        pressed = time.monotonic()
+        console.type(b"\x03")
+        console.read_until(lambda: os.path.exists("signaled"), "the signal")
+        delays.append(float(open("signaled").read()) - pressed)
+        os.remove("signaled")
+        abandon(console)
+
+    # The median has the tighter limit, since a busy machine can delay any one press.
+    print(f"{name}: Ctrl-C took {max(delays) * 1000:.1f} ms at worst")
+    assert statistics.median(delays) < 0.1 and max(delays) < 0.5
+
+
+def check_quit(console, words):
+    with open("log") as log:
+        os.fsync(log)  # The relay would wait for this even without a search.
+    start_search(console, words)
+    typed = time.monotonic()
+    console.type(b":quit\r")
+    assert console.finish() == 128 + 15
+    print(f":quit took {time.monotonic() - typed:.2f} s")
+    assert time.monotonic() - typed < 3
+
+
+def peak_megabytes(console):
+    with open(f"/proc/{console.pid}/status") as file:
+        return int(file.read().partition("VmHWM:")[2].split()[0]) >> 10
+
+
+write_scans("output", 1, 5_000_000)
+with Console(SERVICE) as console:
+    started = time.monotonic()
+    console.expect_row("5,000,000 received", seconds=120)
+    folded = time.monotonic()
+    title = "5,000,000 of 5,000,000 found: scan"
+    assert console.search(":s scan", title)[-1:] == listing([5_000_000])
+    fold_time, search_time = folded - started, time.monotonic() - folded
+    print(f"folded in {fold_time:.1f} s, searched in {search_time:.1f} s, {peak_megabytes(console)} MB")
+    assert search_time < fold_time and peak_megabytes(console) < (os.path.getsize("log") >> 20) / 4
+    console.type(PAGE_UP * 62)
+    console.expect_row("... 4,999,000 more ...")
+
+    check_interrupts(console, "5,000,000 scans", "scan")
+    long_after = time.monotonic() + 2 * search_time
+    console.read_until(lambda: time.monotonic() > long_after, "any late results")
+    assert console.find_row(title) is None
+
+    start_search(console, "scan")
+    console.type(b"scan\r")
+    console.expect_row("got scan")
+    assert console.find_row("searching") is not None
+    console.expect_row(title)
+    check_quit(console, "scan")
+
+# As many words as can be typed, which all come at the end of each of the longest lines.
+words = " ".join("a" + "".join(pair) + "a" for pair in itertools.product(string.ascii_lowercase + "012", repeat=2))[:4089]
+with open("output", "w") as file:
+    file.writelines(f"{'a' * 61_000}{words.replace(' ', '')}\n" for _ in range(1000))
+with Console(SERVICE) as console:
+    console.expect_row("1,000 received", seconds=120)
+    check_interrupts(console, "the longest lines", words)
+
+# Even more words, in as many lines as a read can hold. This search would take over a minute.
+with open("output", "w") as file:
+    file.write("a\n" * 5_000_000)
+with Console(SERVICE) as console:
+    console.expect_row("5,000,000 received", seconds=120)
+    check_interrupts(console, "the most words and lines", "a " * 2000)
+    check_quit(console, "a " * 2000)
