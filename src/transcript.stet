@@ -6,8 +6,8 @@ import io
 import unix { FileControl }
 import ./log_index { LogIndex, Place, Span }
 
-// How much of what others have added during a write is looked through to find where it went.
-const max_rival_bytes = 1 << 20
+// How much of what others have added during a write is looked through at a time.
+const window_size = 64 << 10
 
 pub type Transcript {
   path: Path,
@@ -97,11 +97,9 @@ fn Transcript.find_place(self, bytes: [u8]) -> (Size, Size) {
 // `expected` was its end.
 fn Transcript.find_written(self, bytes: [u8], expected: Size) -> Size {
   latest = max(@file.size() - bytes.size, 0)
-  if latest > expected
-      and @file.read_exact(expected, min(latest - expected, max_rival_bytes) + bytes.size)
-        is some(added)
-      and added.find_bytes(bytes) is some(distance) {
-    return expected + distance
+  for at in expected..latest by window_size {
+    window = @file.read_exact(at, min(latest - at, window_size) + bytes.size) else break
+    if window.find_bytes(bytes) is some(distance) { return at + distance }
   }
 
   latest

@@ -152,3 +152,10 @@ test "a write is found if the log changed while it was being made" {
   io.open_to_write("log").add(log)
   expect transcript.find_written("two\n", 4) == offset
 }
+
+test "a write is found behind any amount that was added at the same time" {
+  transcript = Transcript.open("log")
+  offset = each(65_534, 65_536, 200_000)
+  io.open_to_write("log").add("{"x".repeat(offset)}two\nnote\n")
+  expect transcript.find_written("two\n", 0) == offset
+}
