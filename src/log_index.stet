@@ -19,12 +19,24 @@ pub type LogIndex {
   spans: List<Span> = [],
   end: Place = Place {},
   line_checksums: Deque<u32> = Deque(),  // Each is from the start of its span to a line feed.
+  output: ProofOnly<List<u8>> = proof_only([]),  // All that has been added.
+}
+  // Each span knows its true line number, whatever has gone before it.
+  claim @end.bytes == @output.size and @end.is_in(@output)
+  claim every span in @spans { span.start.is_in(@output) }
+
+spec fn Place.is_in(self, output: [u8]) -> Bool {
+  @bytes <= output.size
+    and @lines == output[..@bytes].count_of('\n')
+    and @starts_line == (@bytes == 0 or output[@bytes - 1] == '\n')
 }
 
 pub fn LogIndex.new() -> LogIndex { LogIndex {} }
 
 // Notes that the next of the output has been written at this offset, which was the log's end.
 pub fn LogIndex.add(edit self, output: [u8], offset: Size) {
+  claim @output == old @output + output
+
   last_byte = output.last() else return
   @forget_from(offset)
   if not (@spans.last() is some(last) and last.can_grow(@end, offset)) {
@@ -38,6 +50,7 @@ pub fn LogIndex.add(edit self, output: [u8], offset: Size) {
     @line_checksums.push_back(checksum)
   })
 
+  @output = proof_only(@output + output)
   @end = Place {
     bytes: @end.bytes + output.size,
     lines: @end.lines + output.count(byte => byte == '\n'),

@@ -15,6 +15,24 @@ pub type Results {
   found: Size = 0,
   first: List<Text> = [],
   last: Deque<Text> = Deque(),
+  pub readonly lines: ProofOnly<List<Line>> = proof_only([]),  // All that it has considered.
+  listings: ProofOnly<List<Text>> = proof_only([]),            // One for each line that it found.
+}
+  // A line is counted just if it has every word, by the rule for a followed parcel.
+  claim @found == @lines.count(line => has_words(line.text, @query.words))
+  claim @lower_words.size == @query.words.size
+    and (every at in 0..@lower_words.size { @lower_words[at] == @query.words[at].lower_ascii() })
+
+  // No line is counted twice, or unless it's covered. So the rest are those that weren't searched.
+  claim every at in 1..@lines.size { @lines[at - 1].number < @lines[at].number }
+  claim every line in @lines { 1 <= line.number <= @query.covered }
+  claim @searched == @lines.size
+
+  claim @listings.size == @found and @first == @listings.first_items(500)
+  claim @last.items() == @listings[@first.size..].last_items(500)
+
+spec fn has_words(text: Str, words: [Text]) -> Bool {
+  every word in words { text.lower_ascii().contains(word.lower_ascii()) }
 }
 
 pub fn Results.new(take query: Query) -> Results {
@@ -22,14 +40,21 @@ pub fn Results.new(take query: Query) -> Results {
 }
 
 pub fn Results.consider(edit self, line: Line) {
+  proved require 1 <= line.number <= @query.covered
+  proved require every earlier in @lines { earlier.number < line.number }
+  claim @lines == old @lines + [line] and @query == old @query
+
+  @lines = proof_only(@lines + [line])
   @searched += 1
   lower = line.text.lower_ascii()
   if not @lower_words.all(word => lower.contains(word)) { return }
 
+  listing = line.listing()
+  @listings = proof_only(@listings + [listing])
   @found += 1
-  if @first.size < listed_at_each_end { return @first.push(line.listing()) }
+  if @first.size < listed_at_each_end { return @first.push(listing) }
   if @last.size == listed_at_each_end { _ = @last.pop_front() }
-  @last.push_back(line.listing())
+  @last.push_back(listing)
 }
 
 fn Line.listing(self) -> Text {

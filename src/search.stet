@@ -12,6 +12,10 @@ const batch_size = 512
 
 // Reports the percentage that's done as it goes. Returns none if it's canceled.
 pub fn run(query: Query, report: fn(Int)) -> Results? {
+  // It changes nothing in the log.
+  claim never uses files except [files.read]
+  claim if result is some(found) { found.query == query }
+
   var search = Search { results: Results.new(query) }, from = 0
   while not search.is_done() and transcript.read_back(from) is some(excerpt) {
     search.skip_to(excerpt.start)
@@ -36,6 +40,7 @@ type Search {
   first_part: Text? = none,  // If it has one, `unfinished` has been condensed.
   is_whole: Bool = true,     // Whether nothing is missing from the unfinished line.
 }
+  claim every line in @results.lines { line.number <= @lines_passed }
 
 fn Search.is_done(self) -> Bool { @lines_passed >= @results.query.covered }
 
@@ -49,14 +54,29 @@ fn Search.skip_to(edit self, start: Place) {
 }
 
 fn Search.read(edit self, bytes: [u8]) {
+  // Each line feed ends a line, and each covered line is searched unless its start is missing.
+  claim @results.query == old @results.query
+  claim has_searched(old self, self, bytes)
+
   @bytes_passed += bytes.size
   var at = 0
   while at < bytes.size and not @is_done() {
+    invariant 0 <= at and @results.query == old @results.query
+    invariant has_searched(old self, self, bytes[..min(at, bytes.size)])
+
     end = at + bytes[at..].find_or_end('\n')
     if @is_whole { @extend_line(bytes[at..end]) }
     if end < bytes.size { @end_line() }
     at = end + 1
   }
+}
+
+spec fn has_searched(before: Search, after: Search, bytes: [u8]) -> Bool {
+  ended = min(bytes.count_of('\n'), max(before.results.query.covered - before.lines_passed, 0))
+  missed = Int(ended > 0 and not before.is_whole)
+  after.lines_passed == before.lines_passed + ended
+    and after.results.lines.size == before.results.lines.size + ended - missed
+    and after.is_whole == (before.is_whole or ended > 0)
 }
 
 fn Search.start_line(edit self, is_whole: Bool) {
@@ -73,6 +93,8 @@ fn Search.extend_line(edit self, bytes: [u8]) {
 }
 
 fn Search.end_line(edit self) {
+  proved require not @is_done()
+
   @lines_passed += 1
   if @is_whole {
     text = lines.plain_text(@unfinished)

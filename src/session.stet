@@ -113,6 +113,20 @@ pub fn Session.press(edit self, event: tui.Event, now: MonotonicTime) {
     }
   }
 
+  // :search and :follow cover just the lines that have ended by now.
+  claim every commands.parse returned request {
+    match request {
+      :search(words) => @is_searching_so_far(words)
+      :follow(parcel) => @is_searching_so_far([parcel])
+      else => true
+    }
+  }
+
+  // A search changes no total or counter, and sends nothing to the service.
+  claim every commands.parse returned request {
+    if request is :search(_) { identical(@folder, old @folder) and @unsent == old @unsent }
+  }
+
   match event {
     :key(:enter, _) | :key(:char('j'), :ctrl) => @submit(now)
     :key(:char('d'), :ctrl) if @editor.text().is_empty() => @unsent.push(end_of_input)
@@ -123,6 +137,13 @@ pub fn Session.press(edit self, event: tui.Event, now: MonotonicTime) {
     :key(:tab, :plain) => _ = @editor.handle_event(:paste("\t"))
     else => _ = @editor.handle_event(event)
   }
+}
+
+spec fn Session.is_searching_so_far(self, words: [Text]) -> Bool {
+  @viewer is some(viewer)
+    and viewer.subject is :search(query, _)
+    and query.words == words
+    and query.covered == @splitter.output.count_of('\n')
 }
 
 fn Session.submit(edit self, now: MonotonicTime) {
@@ -184,12 +205,18 @@ pub fn Session.wants_search(self, number: Int) -> Bool {
 }
 
 pub fn Session.show_progress(edit self, number: Int, percent: Int) {
+  claim identical(self, Session { ..old self, viewer: @viewer })
+  claim if not (old self).wants_search(number) { identical(self, old self) }
+
   if @wanted_search() is some((wanted, query)) and wanted == number {
     @viewer = Viewer.of_search(query, percent, @screen.columns)
   }
 }
 
 pub fn Session.show_results(edit self, number: Int, take found: Results) {
+  claim identical(self, Session { ..old self, viewer: @viewer })
+  claim if not (old self).wants_search(number) { identical(self, old self) }
+
   if @wants_search(number) { @viewer = Viewer.of_results(found, @screen.columns) }
 }
 

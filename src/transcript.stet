@@ -59,6 +59,10 @@ pub fn Transcript.add(edit self, bytes: [u8]) {
   claim FileControl.append.calls.size <= 1
   claim @added == if succeeds { old @added + bytes } else { old @added }
 
+  // They're indexed once, however many tries that takes.
+  claim Logged.add.calls.size == Int(succeeds)
+  claim before Logged.add(indexed, _) { indexed == bytes }
+
   // Another thread waits for the disk, so that a slow one doesn't hold up the keyboard.
   if cores.without_blocking(() => file_details.metadata_of(@file).links) == 0 {
     // The log has been removed or replaced.
