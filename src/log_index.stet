@@ -7,18 +7,30 @@ import crc
 const full_span_bytes = 32 << 10
 
 // How many of the latest lines have a checksum of their own, to save what's left of a damaged span.
-const max_line_checksums = 1_000_000
+const max_line_ends = 1_000_000
 
 // A place in the output, by the bytes and the line feeds that come before it.
 pub data Place { bytes: Size = 0, lines: Size = 0, starts_line: Bool = true }
 
 // Some of the output that's all together in the log, from `offset` on.
-pub data Span { start: Place, offset: Size, size: Size = 0, checksum: u32 = 0 }
+pub type Span {
+  pub readonly start: Place,
+  pub readonly offset: Size,
+  pub readonly size: Size = 0,
+  checksum: u32 = 0,
+  line_feeds: Size = 0,
+  tail: Part = Part {},  // What follows its last line feed.
+}
+
+// As much of a line as is in one span.
+data Part { size: u32 = 0, checksum: u32 = 0 }
+
+pub data Excerpt { start: Place, bytes: List<u8> }
 
 pub type LogIndex {
   spans: List<Span> = [],
   end: Place = Place {},
-  line_checksums: Deque<u32> = Deque(),  // Each is from the start of its span to a line feed.
+  line_ends: Deque<Part> = Deque(),              // The last part of each of the latest lines.
   output: ProofOnly<List<u8>> = proof_only([]),  // All that has been added.
 }
   // Each span knows its true line number, whatever has gone before it.
@@ -45,11 +57,17 @@ pub fn LogIndex.add(edit self, output: [u8], offset: Size) {
 
   edit span = @spans[@spans.size - 1]
   span.size += output.size
-  span.checksum = checksum_by_lines(span.checksum, output, (_, checksum) => {
-    if @line_checksums.size == max_line_checksums { _ = @line_checksums.pop_front() }
-    @line_checksums.push_back(checksum)
-  })
+  span.checksum = crc.crc32c(span.checksum, output)
+  var at = 0
+  while output[at..].find('\n') is some(distance) {
+    span.tail.extend(output[at..at + distance + 1])
+    span.line_feeds += 1
+    if @line_ends.size == max_line_ends { _ = @line_ends.pop_front() }
+    @line_ends.push_back(replace(edit span.tail, Part {}))
+    at += distance + 1
+  }
 
+  span.tail.extend(output[at..])
   @output = proof_only(@output + output)
   @end = Place {
     bytes: @end.bytes + output.size,
@@ -68,16 +86,9 @@ fn Span.can_grow(self, place: Place, offset: Size) -> Bool {
   @size < full_span_bytes and @start.bytes + @size == place.bytes and @offset + @size == offset
 }
 
-// Continues a checksum over the bytes. After each line feed, it reports the size and the checksum.
-fn checksum_by_lines(earlier: u32, bytes: [u8], report: fn(Size, u32)) -> u32 {
-  var checksum = earlier, at = 0
-  while bytes[at..].find('\n') is some(distance) {
-    checksum = crc.crc32c(checksum, bytes[at..at + distance + 1])
-    at += distance + 1
-    report(at, checksum)
-  }
-
-  crc.crc32c(checksum, bytes[at..])
+fn Part.extend(edit self, bytes: [u8]) {
+  @size += u32(bytes.size)
+  @checksum = crc.crc32c(@checksum, bytes)
 }
 
 // Returns the first span that starts at least this many bytes into the output.
@@ -85,16 +96,24 @@ pub fn LogIndex.span_from(self, bytes: Size) -> Span? {
   @spans.get(@spans.partition_point(span => span.start.bytes < bytes))
 }
 
-// `found` is what the log now has in the span's place. Returns how much of its start is the output.
-pub fn LogIndex.intact_size(self, span: Span, found: [u8]) -> Size {
-  if found.size == span.size and crc.crc32c(0, found) == span.checksum { return found.size }
+// `found` is what the log now has in the span's place. Returns those parts that are the output.
+pub fn LogIndex.intact_parts(self, span: Span, take found: List<u8>) -> List<Excerpt> {
+  if found.size == span.size and crc.crc32c(0, found) == span.checksum {
+    return [Excerpt { start: span.start, bytes: found }]
+  }
 
-  var size = 0, is_intact = true, at = span.start.lines - (@end.lines - @line_checksums.size)
-  _ = checksum_by_lines(0, found, (line_end, checksum) => {
-    is_intact = is_intact and @line_checksums.get(at) == checksum
-    if is_intact { size = line_end }
-    at += 1
-  })
+  first = span.start.lines - (@end.lines - @line_ends.size)
+  if first < 0 { return [] }
 
-  size
+  var intact = List<Excerpt>(), start = span.start
+  for part in List.filled_by(span.line_feeds, n => @line_ends[first + n]) + [span.tail] {
+    at = start.bytes - span.start.bytes
+    if found.slice(at, at + part.size) is some(bytes) and crc.crc32c(0, bytes) == part.checksum {
+      intact.push(Excerpt { start, bytes })
+    }
+
+    start = Place { bytes: start.bytes + part.size, lines: start.lines + 1 }
+  }
+
+  intact
 }

@@ -17,14 +17,16 @@ pub fn run(query: Query, report: fn(Int)) -> Results? {
   claim if result is some(found) { found.query == query }
 
   var search = Search { results: Results.new(query) }, from = 0
-  while not search.is_done() and transcript.read_back(from) is some(excerpt) {
-    search.skip_to(excerpt.start)
-    for batch in excerpt.bytes.chunks(batch_size) {
-      search.read(batch)
-      if not tasks.yield_now() { return none }
+  while not search.is_done() and transcript.read_back(from) is some((excerpts, next)) {
+    for excerpt in excerpts {
+      search.skip_to(excerpt.start)
+      for batch in excerpt.bytes.chunks(batch_size) {
+        search.read(batch)
+        if not tasks.yield_now() { return none }
+      }
     }
 
-    from = excerpt.next
+    from = next
     if not search.is_done() { report(search.lines_passed * 100 / query.covered) }
     if not tasks.yield_now() { return none }
   }

@@ -30,6 +30,24 @@ test "the end of a line whose start has gone isn't searched" {
   expect search_log(["PK7"], 3) == ["1 of 3 found, 2 not searched: PK7", "3: PK7 back"]
 }
 
+test "an edit in place costs only the line that it changed" {
+  var log = Transcript.open("log")
+  log.add("PK6 lost\nPK7 seen\n")
+  io.open_to_write("log").write_at(2, "7\n")
+  log.add("PK7 back\n")
+  expect search_log(["PK7"], 3)
+    == ["2 of 3 found, 1 not searched: PK7", "2: PK7 seen", "3: PK7 back"]
+}
+
+test "later lines are searched after the log is emptied and filled to just its old size" {
+  var log = Transcript.open("log")
+  log.add("PK7 lost\n")
+  io.open_to_write("log").resize(0)
+  io.open_to_write("log").add("PK7 note\n")
+  log.add("PK7 back\n")
+  expect search_log(["PK7"], 2) == ["1 of 2 found, 1 not searched: PK7", "2: PK7 back"]
+}
+
 fn log_in_reads(output: Str) {
   var log = Transcript.open("log")
   for bytes in output.bytes.chunks(4096) { log.add(bytes) }

@@ -4,7 +4,7 @@ import cores
 import file_details
 import io
 import unix { FileControl }
-import ./log_index { LogIndex, Place, Span }
+import ./log_index { Excerpt, LogIndex, Span }
 
 // How much of what others have added during a write is looked through at a time.
 const window_size = 64 << 10
@@ -21,7 +21,15 @@ pub type Transcript {
 // What `read_back` needs, since it runs in another task than the one that has the Transcript.
 type Written { reader: io.File? = none, index: LogIndex = LogIndex.new() }
 
-shared port Logged = Written { set_reader, take_reader, return_reader, add, span_from, intact_size }
+shared port Logged = Written {
+  set_reader,
+  take_reader,
+  return_reader,
+  add,
+  span_from,
+  intact_parts,
+}
+
 default Logged = Written {}
 
 // Adds to the file if it's already there. Fails as busy if another relay is writing it.
@@ -115,19 +123,16 @@ pub fn Transcript.give_up(edit self, why: Str) {
   if @failure is none { @failure = why }
 }
 
-// Some of this run's output, and where to go on from. Any output in between can't be read back.
-pub data Excerpt { start: Place, bytes: List<u8>, next: Size }
-
-// Reads on from this many bytes into the output. Returns none if the log has no more of it.
-pub fn read_back(from: Size) -> Excerpt? {
+// Reads on from this many bytes into the output. Returns what's intact of its next span, and where
+// that ends, or none if the log has no more of it.
+pub fn read_back(from: Size) -> (List<Excerpt>, Size)? {
   span = try Logged.span_from(from)
   file = Logged.take_reader() else panic("one task reads back, once the log is open")
 
   // What a failed read leaves out is missed like any other output that has gone.
-  var bytes = cores.without_blocking(() => read_span(file, span)) catch _ { List<u8>() }
+  found = cores.without_blocking(() => read_span(file, span)) catch _ { List<u8>() }
   Logged.return_reader(file)
-  bytes.truncate(Logged.intact_size(span, bytes))
-  Excerpt { start: span.start, bytes, next: span.start.bytes + span.size }
+  (Logged.intact_parts(span, found), span.start.bytes + span.size)
 }
 
 // The result is short if the file ends first.
@@ -148,4 +153,7 @@ fn Written.return_reader(edit self, take file: io.File) {
 
 fn Written.add(edit self, output: [u8], offset: Size) { @index.add(output, offset) }
 fn Written.span_from(self, bytes: Size) -> Span? { @index.span_from(bytes) }
-fn Written.intact_size(self, span: Span, found: [u8]) -> Size { @index.intact_size(span, found) }
+
+fn Written.intact_parts(self, span: Span, take found: List<u8>) -> List<Excerpt> {
+  @index.intact_parts(span, found)
+}

@@ -80,10 +80,13 @@ test "output goes at the end of the log and changes nothing else, whatever other
 // All that can be read back, with a ? for each byte that's missing before the last one.
 fn read_all_back() -> Text {
   var output = List<u8>(), from = 0
-  while read_back(from) is some(excerpt) {
-    if not excerpt.bytes.is_empty() { output.grow_to(excerpt.start.bytes, '?') }
-    output.extend(excerpt.bytes)
-    from = excerpt.next
+  while read_back(from) is some((excerpts, next)) {
+    for excerpt in excerpts {
+      output.grow_to(excerpt.start.bytes, '?')
+      output.extend(excerpt.bytes)
+    }
+
+    from = next
   }
 
   output.utf8_lossy()
