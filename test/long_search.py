@@ -1,7 +1,7 @@
 #!/usr/bin/env python3
 """A long search is quicker than the folding was, takes little memory, and holds nothing up."""
 import itertools, os, statistics, string, sys, time
-from console import ESCAPE, PAGE_UP, Console, listing, write_scans
+from console import ESCAPE, PAGE_UP, Console, listing, scan, write_scans
 
 # Prints the output, notes when each signal arrives, and repeats what's typed.
 with open("service.py", "w") as file:
@@ -83,6 +83,14 @@ with Console(SERVICE) as console:
     console.expect_row("got scan")
     assert console.find_row("searching") is not None
     console.expect_row(title)
+
+    # A cut among the latest million lines costs no line before it, and an earlier one up to 36 KiB.
+    # The service's reply was one more line.
+    thousand = sum(len(scan(n)) + 1 for n in range(11_000, 12_000))
+    os.truncate("log", os.path.getsize("log") - 990 * thousand)
+    console.search(":s PK9", "0 of 5,000,001 found, 990,001 not searched: PK9")
+    os.truncate("log", os.path.getsize("log") - 110 * thousand)
+    console.search(":s PK9", "0 of 5,000,001 found, 1,100,")
     check_quit(console, "scan")
 
 # As many words as can be typed, which all come at the end of each of the longest lines.
