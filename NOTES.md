@@ -3,7 +3,7 @@
 ## Open questions
 
 - A line of over 64 KiB joins the totals with its first part, before it has ended. Should a search cover it then? It doesn't, since a search never finds an unfinished line. So its title gives one line fewer than the totals do, and after `:follow`, only the rest of that line is shown.
-- If the log is cut short at a line that's over 1,000,000 lines old, may up to 36 KiB before the cut count as not searched? It does. To tell those lines from another program's, the relay would need memory for every line of the run.
+- If the log is cut or edited at a line that's more than about a million lines old, may up to 36 KiB around it count as not searched? It does. To tell those lines from another program's, the relay would need memory for every line of the run.
 
 ## Rules that must always hold
 

@@ -27,7 +27,8 @@ The command line is `flood [--log FILE] COMMAND [ARGUMENT...]`. Without `--log`,
 | Type | To |
 |-|-|
 | `:open 2` or `:o 2` | read the last 200 lines that counter #2 folded. PgUp and PgDn page, and Esc closes it |
-| `:follow PK100042` or `:f …` | see every line that names that parcel from now on |
+| `:search failed york` or `:s …` | find the lines so far that have all those words, whether shown or folded |
+| `:follow PK100042` or `:f …` | search for that parcel, and see every line that names it from now on |
 | `:unfollow [PARCEL]` or `:u` | stop following one parcel, or all of them |
 | `:counters` or `:c` | list every counter, including those that don't fit on the screen |
 | `:quit` | stop the service, and leave |
@@ -39,6 +40,21 @@ The relay ends when the service does, with its exit code, or 128 plus the signal
 own codes are 2 for a wrong command line, 126 or 127 if the service can't be run or found, and 125 for
 any other failure, such as no terminal or an incomplete log.
 
+## Searching
+
+     2,000 of 20,000 found: FAILED | PgUp older, PgDn newer, Esc closes
+    19,995: scan PK100995 depot=Leeds status=FAILED
+    20,000: scan PK100000 depot=York status=FAILED
+
+`:search WORD...` covers the lines of this run that had ended when you pressed Enter. Each word may be
+anywhere in a line, ignoring ASCII case. The results open where a counter does, oldest first, each after
+its number in this run. Of over 1,000, the first 500 and the last 500 are listed. Of a line over 64 KiB,
+only that much is listed.
+
+The lines are read back from the log, even if it has been renamed. If some have gone, or can't be read,
+the title says how many were `not searched`. Until the search is done, the title says `searching`, and
+Esc, `:open` or another search abandons it. Searching 5,000,000 scans took 0.7 s, and folding them 2.6 s.
+
 ## Limits
 
 - A full disk holds the service, under a red warning, until there's room or you stop it.
@@ -47,7 +63,13 @@ any other failure, such as no terminal or an incomplete log.
 - There's no list of words that are always shown. An odd value can be folded where values vary freely,
   such as `at UNKNOWN` among 17 depots. `:follow UNKNOWN` shows it.
 - Counters are never dropped, so memory grows with them. 100 counters of 32,000-word lines took 740 MB.
-- `:open` reaches back 200 lines, and `:follow` starts from the command. The rest is in the log.
+- `:open` reaches back 200 lines. `:search` finds the rest.
+- Don't count on a search to notice an edit in place that keeps the log's size. Checksums nearly always
+  do, and then the line counts as not searched. So do lines that an edit has moved.
+- If the log is cut or edited more than about a million lines back, up to 36 KiB around that place
+  counts as not searched too.
+- Knowing where the lines are takes 8 MB, and about 2 MB more for each GB of the log. Each addition by
+  another program takes about 70 bytes. Open results hold the lines that they list.
 - A process that has left the command's process group, as by `setsid` or a shell's job control, isn't
   asked to stop, or waited for.
 
@@ -99,6 +121,21 @@ differs from a flood just in places that have varied. NOTES.md says when one is 
 - A line whose text has a followed parcel's number in it, ignoring ASCII case, is shown.
 
 Turning your keys into those commands is only tested.
+
+**Searching.** It's proved that:
+- `:search` and `:follow` ask for a search of just the lines that have ended by then. `:follow` starts
+  following in that same step.
+- `:search` changes no total or counter, and sends the service nothing. A search writes no file. Its
+  progress and results change only what's open, and nothing once the search is no longer wanted.
+- Of the lines that a search puts together, it counts just those that have every word, ignoring ASCII
+  case. It counts no line number twice, or beyond those covered, and keeps the first and last 500.
+- Each covered line that ends in what's read back is searched, unless it's marked as missing a part.
+- Each stretch of the log that's indexed has its true line number, whatever has gone before it.
+
+It's only tested that what's read back is this run's output, and all that's left of it, that a line's
+text is put together rightly, however long, that a missing part is noticed, which keys abandon a search,
+and how results are drawn. Drawn sessions, in which others add to the log, cut it and replace it, compare
+searches with a plain model. It's also only tested that Ctrl-C and `:quit` don't wait for a search.
 
 **Ctrl-C.** It's proved that a later signal key never drops a Ctrl-C that's waiting to be sent. That it
 arrives, and how soon, is only tested. On a real pseudo-terminal it took under 5 ms with 200,000 lines a
