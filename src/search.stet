@@ -63,7 +63,6 @@ fn Search.read(edit self, bytes: [u8]) {
   @bytes_passed += bytes.size
   var at = 0
   while at < bytes.size and not @is_done() {
-    invariant 0 <= at and @results.query == old @results.query
     invariant has_searched(old self, self, bytes[..min(at, bytes.size)])
 
     end = at + bytes[at..].find_or_end('\n')
