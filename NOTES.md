@@ -2,8 +2,7 @@
 
 ## Open questions
 
-- A line of over 64 KiB joins the totals with its first part, before it has ended. Should a search cover it then? It doesn't, since a search never finds an unfinished line. So its title gives one line fewer than the totals do, and after `:follow`, only the rest of that line is shown.
-- If the log is cut or edited at a line that's more than about a million lines old, may up to 36 KiB around it count as not searched? It does. To tell those lines from another program's, the relay would need memory for every line of the run.
+- Should a muted word also hide the first line of a new template, or a line that names a followed parcel? The ticket on muting folds every line that has the word, but SPEC.md says that those two are never folded (rules 2 and 3). So they're still shown. After `:mute printer`, a first `printer on fire` is shown, and its repeats are muted.
 
 ## Rules that must always hold
 
@@ -18,6 +17,8 @@
 9. A search counts every line that it covers and that has my words, once, and no other line, or else it says how many it couldn't search.
 10. Each line that names a parcel is either covered by the search that `:follow` starts, or shown after that command, and none is both.
 11. A search changes no total, no counter, nothing about what's folded and nothing in the log, and the relay never waits for one before it ends.
+12. A muted line is still in the log, and a search still finds it.
+13. Muting and unmuting change nothing about the lines that came before, and send the service nothing.
 
 ## Other rules
 
@@ -25,14 +26,20 @@ Folding:
 - A line fits a template if it has as many words, the same `label=` words, and the same word in at least half of the places. A place that has ever varied counts as different, and one where both have a digit isn't compared. A word with a digit is never a label.
 - Of the templates that a line fits, those with counters come first, then the one that agrees in most places, and then the earliest.
 - Something is common once it has been seen three times with no gap of over 10 s, and until there is one.
-- A line is folded only if its template is common, and so is each of its words in its place.
+- A line with no muted word is folded only if its template is common, and so is each of its words in its place.
 - A place lists up to 8 numbers (words with a digit) and 16 other words. It has no room for a time of day beside another number. Any value of that kind is common while the place varies freely, which is for 10 s after a value finds no room.
 - A full list forgets the values that haven't been seen for 10 s. But it forgets a number only if an earlier one, or a word without a digit, is still common there. A value's sightings count from when it's listed.
 - A number's outline has to be common too, by the rules for numbers. That's the word without 0-9, a-f and A-F, so `lost(PK7)` stands out among `scanned(PK6)`.
 - So where a place varies freely, even the first `E500` is folded among numbers like `1042`, as is `17,5,500` among `17,4,200`, which is one word. So is a 500 in a flood of 200s, if 8 other numbers held that place first.
-- For 1 s after a line or Ctrl-C is sent, nothing new becomes common. So a reply is only sure to be shown whole if it all comes within that second, and isn't like lines that are being folded already. One with the flood's own shape is folded, and a later one is learned like any output: 30 numbered rows show as 9.
+- For 1 s after a line or Ctrl-C is sent, nothing new becomes common. So a reply is only sure to be shown whole if it all comes within that second, has no muted word, and isn't like lines that are being folded already. One with the flood's own shape is folded, and a later one is learned like any output: 30 numbered rows show as 9.
 - A line names a parcel if it has that text anywhere outside an escape sequence, ignoring ASCII case. Several can be followed at once.
 - A counter keeps its number and is never dropped. Of the templates with no counter, the stalest are forgotten beyond 1,000, or 100,000 words.
+
+Muting:
+- A line that has a muted word and fits any template goes to the lowest-numbered of its words' counters, unless it names a followed parcel or is over 64 KiB.
+- Such a line teaches nothing about what's common. It only keeps its template from going stale and being forgotten.
+- One that fits no template is shown, and starts one, even in a reply. So the rest of that reply's lines of that shape are muted. No other reply starts a template, so one that came before `:mute` is new once more.
+- A word has one counter for good, whether muted or not, labeled as it was first typed. That counter is active for 10 s after it's made, and after each of its lines.
 
 Lines and the screen:
 - A line ends at a line feed, or at the end of the output. Until then it isn't counted, and its end is drawn below the printed lines, in up to a third of the screen.

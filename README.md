@@ -67,7 +67,9 @@ Esc, `:open` or another search abandons it. Searching 5,000,000 scans took 0.7 s
 - Don't count on a search to notice an edit in place that keeps the log's size. Checksums nearly always
   do, and then the line counts as not searched. So do lines that an edit has moved.
 - If the log is cut or edited more than about a million lines back, up to 36 KiB around that place
-  counts as not searched too.
+  may count as not searched too.
+- A search doesn't cover a line of over 64 KiB until it has ended, though the totals count it from its
+  first part. Meanwhile the title gives one line fewer, and `:follow` shows only the rest of that line.
 - Knowing where the lines are takes 8 MB, and about 2 MB more for each GB of the log. Each addition by
   another program takes about 70 bytes. Open results hold the lines that they list.
 - A process that has left the command's process group, as by `setsid` or a shell's job control, isn't
