@@ -47,7 +47,7 @@ pub fn counter_list(folder: Folder) -> List<Row> {
 }
 
 fn is_quiet(counter: folding.Counter, now: MonotonicTime) -> Bool {
-  now - counter.template.last_seen() > templates.quiet_time
+  now - counter.last_active() > templates.quiet_time
 }
 
 fn counter_row(at: Size, counter: folding.Counter, rate: Int?, is_faint: Bool) -> Row {
@@ -56,7 +56,7 @@ fn counter_row(at: Size, counter: folding.Counter, rate: Int?, is_faint: Bool) -
     tui.Run { text: "#{at + 1}".pad_start(3), style: if is_faint { faint } else { accent } },
     tui.Run { text: " {counter.count.with_commas().pad_start(10)}", style: plain },
     tui.Run { text: " {rate_text.pad_start(8)}  ", style: faint },
-    tui.Run { text: counter.template.pattern(), style: if is_faint { faint } else { plain } },
+    tui.Run { text: counter.label(), style: if is_faint { faint } else { plain } },
   ]
 }
 

@@ -29,6 +29,18 @@ test "when the counters don't all fit, the large and active ones are drawn" {
   expect counter_list(folder).size == 4
 }
 
+test "a muted word's counter is active when it's new, and after each of its lines" {
+  var folder = Folder.new()
+  folder.repeat("tick", 900)
+  folder.mute("TICK", start + 1m)
+  expect counter_rows(folder, Rates.new(start), 1, start + 1m).map(text_of)
+    == [" #2          0           muted: TICK"]
+  expect counter_rows(folder, Rates.new(start), 1, start + 2m)[0][3].text == "tick"
+
+  folder.repeat("tick", 1, after: 2m)
+  expect counter_rows(folder, Rates.new(start), 1, start + 2m)[0][3].text == "muted: TICK"
+}
+
 test "the status bar has the totals, and says what isn't drawn" {
   var folder = Folder.new()
   folder.repeat("tick", 1003)

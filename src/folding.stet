@@ -23,6 +23,7 @@ pub type Folder {
   pub readonly unprinted: List<ShownLine> = [],
   candidates: List<Template> = [],
   replies_until: MonotonicTime = MonotonicTime.distant_past(),
+  has_ever_muted: Bool = false,  // Until then, no time is spent looking for muted words.
   pub readonly pieces: ProofOnly<List<Piece>> = proof_only([]),  // All that it has received.
   pub readonly queued: ProofOnly<List<Piece>> = proof_only([]),  // Those that it didn't fold.
 }
@@ -37,11 +38,19 @@ pub type Folder {
   claim every method except [unfollow, unfollow_all] { (old @followed).is_prefix_of(@followed) }
 
 pub type Counter {
-  pub readonly template: Template,
+  source: Source,
   pub readonly count: Int = 0,
   pub readonly latest: Deque<Text> = Deque(),
+  last_folded: MonotonicTime,  // Until its first line, this is when it was made.
 }
   claim @latest.size == min(@count, lines_kept)
+
+// What brings lines to a counter.
+type Source = template(Template) | mute(Mute)
+
+// `word` is as it was first typed.
+type Mute { word: Text, lower_word: Text, is_on: Bool = true }
+  claim @lower_word == @word.lower_ascii()
 
 pub data ShownLine { text: Text, reason: Reason }
 pub type Reason = new_template | rare | followed
@@ -64,9 +73,11 @@ pub fn Folder.receive(edit self, piece: Piece, now: MonotonicTime) {
   claim @pieces == old @pieces + [piece]
   claim @queued == if @unprinted == old @unprinted { old @queued } else { old @queued + [piece] }
 
-  // A line goes to the screen or to one counter that it fits, and never to both.
+  // A line goes to the screen, or to one counter that it fits or that mutes it, and never to both.
   claim if piece is :whole(line) {
-    was_shown(old self, self, line) or was_folded(old self, self, line, words.split(line))
+    was_shown(old self, self, line)
+      or was_folded(old self, self, line, words.split(line))
+      or was_muted(old self, self, line)
   }
 
   claim if piece is :start_of_long_line(text) { was_shown(old self, self, text) }
@@ -128,10 +139,32 @@ spec fn was_folded(before: Folder, after: Folder, line: Str, its_words: [Word]) 
     and after.unprinted == before.unprinted
     and after.counters.size >= before.counters.size
     and (any at in 0..after.counters.size {
-      after.counters[at].template.fits(its_words)
-        and after.counters[at].template.fixed_words_match(its_words)
-        and is_only_taker(before, after, line, at)
+      after.counters[at].can_fold(its_words) and is_only_taker(before, after, line, at)
     })
+}
+
+spec fn Counter.can_fold(self, line: [Word]) -> Bool {
+  @source is :template(template) and template.fits(line) and template.fixed_words_match(line)
+}
+
+// The line went to the lowest-numbered of the counters that mute it.
+spec fn was_muted(before: Folder, after: Folder, line: Str) -> Bool {
+  after.shown == before.shown
+    and after.unprinted == before.unprinted
+    and after.counters.size == before.counters.size
+    and (any at in 0..before.counters.size {
+      before.is_first_to_mute(line, at) and is_only_taker(before, after, line, at)
+    })
+}
+
+spec fn Folder.is_first_to_mute(self, line: Str, at: Int) -> Bool {
+  0 <= at < @counters.size
+    and @counters[at].mutes(line)
+    and (every earlier in 0..at { not @counters[earlier].mutes(line) })
+}
+
+spec fn Counter.mutes(self, line: Str) -> Bool {
+  @source is :mute(mute) and mute.is_on and line.lower_ascii().contains(mute.word.lower_ascii())
 }
 
 // The counter at `at` has counted the line and kept it, and no other has.
@@ -155,22 +188,32 @@ spec fn Folder.latest_at(self, at: Int) -> [Text] {
 }
 
 spec fn is_unfamiliar(folder: Folder, line: [Word]) -> Bool {
-  (every counter in folder.counters { not counter.template.fits(line) })
+  (every counter in folder.counters { not counter.fits(line) })
     and (every template in folder.candidates { not template.fits(line) })
+}
+
+spec fn Counter.fits(self, line: [Word]) -> Bool {
+  @source is :template(template) and template.fits(line)
 }
 
 spec fn template_count(folder: Folder) -> Int { folder.counters.size + folder.candidates.size }
 
 spec fn Folder.has_template(self, first_words: [Text]) -> Bool {
-  (any counter in @counters { counter.template.first_words() == first_words })
-    or (any template in @candidates { template.first_words() == first_words })
+  (any counter in @counters {
+    counter.source is :template(template) and template.first_words() == first_words
+  }) or (any template in @candidates { template.first_words() == first_words })
 }
 
 fn Folder.receive_line(edit self, line: Str, now: MonotonicTime) {
   if @names_followed_parcel(line) { return @show(line, :followed) }
-  match @classify(words.split(line), now) {
+  verdict = match @find_muting_counter(line) {
+    some(at) => @classify_muted(words.split(line), at, now)
+    none => @classify(words.split(line), now)
+  }
+
+  match verdict {
     :show(reason) => @show(line, reason)
-    :fold(at) => @fold(line, at)
+    :fold(at) => @fold(line, at, now)
   }
 }
 
@@ -179,16 +222,34 @@ fn Folder.names_followed_parcel(self, line: Str) -> Bool {
   @followed.any(parcel => line.lower_ascii().contains(parcel.lower_ascii()))
 }
 
+fn Folder.find_muting_counter(self, line: Str) -> Size? {
+  if not @has_ever_muted { return none }
+  lower = line.lower_ascii()
+  @counters.find_where(
+    counter => counter.source is :mute(mute) and mute.is_on and lower.contains(mute.lower_word)
+  )
+}
+
+// Even a muted word can't hide the first line of a new template. That template is then remembered,
+// in a reply too, and kept from going stale. Otherwise its later lines would be shown as new.
+fn Folder.classify_muted(edit self, line: [Word], muted_at: Size, now: MonotonicTime) -> Verdict {
+  if @counters.any(counter => counter.agreement(line) is not none) { return :fold(muted_at) }
+  if closest(@candidates.size, at => @candidates[at].agreement(line)) is some(at) {
+    @candidates[at].keep_fresh(now)
+    return :fold(muted_at)
+  }
+
+  remember(edit @candidates, Template.new(line, now))
+  :show(:new_template)
+}
+
 // Learns from the line, and gives its template a counter if this is the first line to be folded.
 // Nothing new is learned just after a command, so that a table in reply doesn't fold itself.
 fn Folder.classify(edit self, line: [Word], now: MonotonicTime) -> Verdict {
   claim if is_unfamiliar(old self, line) { result is :show(:new_template) }
   claim every at in 0..@counters.size { has_same_lines(old self, self, at) }
   claim if result is :fold(at) {
-    at < @counters.size
-      and @counters.size >= old @counters.size
-      and @counters[at].template.fits(line)
-      and @counters[at].template.fixed_words_match(line)
+    at < @counters.size and @counters.size >= old @counters.size and @counters[at].can_fold(line)
   } else {
     @counters.size == old @counters.size
   }
@@ -200,9 +261,10 @@ fn Folder.classify(edit self, line: [Word], now: MonotonicTime) -> Verdict {
   }
 
   is_reply = now < @replies_until
-  if closest(@counters.size, at => @counters[at].template.agreement(line)) is some(at) {
-    is_routine = @counters[at].template.is_routine(line, now)
-    if is_routine or not is_reply { @counters[at].template.learn(line, now) }
+  if closest(@counters.size, at => @counters[at].agreement(line)) is some(at)
+      and edit @counters[at].source is :template(template) {
+    is_routine = template.is_routine(line, now)
+    if is_routine or not is_reply { template.learn(line, now) }
     return if is_routine { :fold(at) } else { :show(:rare) }
   }
 
@@ -210,12 +272,16 @@ fn Folder.classify(edit self, line: [Word], now: MonotonicTime) -> Verdict {
     is_routine = @candidates[at].is_routine(line, now)
     if is_routine or not is_reply { @candidates[at].learn(line, now) }
     if not is_routine { return :show(:rare) }
-    @counters.push(Counter { template: @candidates.remove(at) })
+    @counters.push(Counter { source: :template(@candidates.remove(at)), last_folded: now })
     return :fold(@counters.size - 1)
   }
 
   if not is_reply { remember(edit @candidates, Template.new(line, now)) }
   :show(:new_template)
+}
+
+fn Counter.agreement(self, line: [Word]) -> Int? {
+  if @source is :template(template) { template.agreement(line) } else { none }
 }
 
 // Returns the position with the most agreement, and the earliest of those that tie.
@@ -238,7 +304,7 @@ fn remember(edit candidates: List<Template>, take template: Template) {
 
   while (candidates.size >= max_candidates
         or candidates.sum(each => each.size()) > max_candidate_words)
-      and candidates.find_min_by(each => each.last_seen()) is some(stalest) {
+      and candidates.find_min_by(each => each.last_seen) is some(stalest) {
     _ = candidates.remove(stalest)
   }
 
@@ -251,17 +317,32 @@ fn Folder.show(edit self, text: Str, reason: Reason) {
   @unprinted.push(ShownLine { text, reason })
 }
 
-fn Folder.fold(edit self, line: Str, at: Size) {
+fn Folder.fold(edit self, line: Str, at: Size, now: MonotonicTime) {
   claim is_only_taker(old self, self, line, at)
 
   @received += 1
-  @counters[at].add(line)
+  @counters[at].add(line, now)
 }
 
-fn Counter.add(edit self, line: Str) {
+fn Counter.add(edit self, line: Str, now: MonotonicTime) {
   @count += 1
+  @last_folded = now
   if @latest.size == lines_kept { _ = @latest.pop_front() }
   @latest.push_back(line)
+}
+
+pub fn Counter.label(self) -> Text {
+  match @source {
+    :template(template) => template.pattern()
+    :mute(mute) => if mute.is_on { "muted: {mute.word}" } else { "unmuted: {mute.word}" }
+  }
+}
+
+pub fn Counter.last_active(self) -> MonotonicTime {
+  match @source {
+    :template(template) => template.last_seen
+    :mute(_) => @last_folded
+  }
 }
 
 pub fn Folder.take_unprinted(edit self) -> List<ShownLine> { replace(edit @unprinted, []) }
@@ -298,4 +379,29 @@ pub fn Folder.unfollow_all(edit self) {
   claim @followed.is_empty()
 
   @followed.clear()
+}
+
+// Makes a counter for the word, or resumes the one that it has.
+pub fn Folder.mute(edit self, word: Str, now: MonotonicTime) {
+  @has_ever_muted = true
+  if @find_counter_for(word) is some(at) and edit @counters[at].source is :mute(mute) {
+    mute.is_on = true
+  } else {
+    mute = Mute { word, lower_word: word.lower_ascii() }
+    @counters.push(Counter { source: :mute(mute), last_folded: now })
+  }
+}
+
+// Returns false if the word wasn't muted.
+pub fn Folder.unmute(edit self, word: Str) -> Bool {
+  if @find_counter_for(word) is some(at) and edit @counters[at].source is :mute(mute) {
+    return replace(edit mute.is_on, false)
+  }
+
+  false
+}
+
+fn Folder.find_counter_for(self, word: Str) -> Size? {
+  lower = word.lower_ascii()
+  @counters.find_where(counter => counter.source is :mute(mute) and mute.lower_word == lower)
 }

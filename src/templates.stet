@@ -15,7 +15,11 @@ const max_usual_words = 16
 // A place with more common values than this is written as *.
 const max_listed_values = 3
 
-pub type Template { slots: List<Slot>, streak: Streak }
+pub type Template {
+  slots: List<Slot>,
+  streak: Streak,
+  pub readonly last_seen: MonotonicTime,  // A muted line can move this on, but not the streak.
+}
 
 // One place in a template. `first` is what the template's first line had there.
 type Slot {
@@ -88,7 +92,7 @@ pub fn Template.new(line: [Word], now: MonotonicTime) -> Template {
     line.map(word => Slot { first: word.text, kind: word.kind, follows_space: word.follows_space })
 
   for at, word in line { slots[at].learn(word, now) }
-  Template { slots, streak: Streak.new(now) }
+  Template { slots, streak: Streak.new(now), last_seen: now }
 }
 
 // Returns how many of the line's words agree with the template, or none if the line doesn't fit it.
@@ -136,12 +140,15 @@ pub fn Template.learn(edit self, line: [Word], now: MonotonicTime) {
     @slots[at].has_varied == ((old @slots)[at].has_varied or line[at].text != @slots[at].first)
   }
 
+  @last_seen = now
   @streak.extend(now)
   for at, word in line { @slots[at].learn(word, now) }
 }
 
+// Notes that the template is still in use, and learns nothing.
+pub fn Template.keep_fresh(edit self, now: MonotonicTime) { @last_seen = now }
+
 pub fn Template.size(self) -> Size { @slots.size }
-pub fn Template.last_seen(self) -> MonotonicTime { @streak.last }
 
 // The template as a person reads it, such as `scan * at {York|Leeds}`.
 pub fn Template.pattern(self) -> Text {
