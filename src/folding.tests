@@ -317,7 +317,7 @@ test "one-off messages don't push out a muted one that keeps coming" {
 }
 
 // All but the first two have as many words as each other, and most of the same ones. But each has
-// something of its own, so its first line is news.
+// something of its own, so its first line with no muted word is news.
 table Message | start: Str {
   scan        | "scan"
   alarm       | "belt 4 has jammed on"
@@ -332,11 +332,22 @@ table Message | start: Str {
 
 type Parcel = Int where 100 <= it < 112
 
+// These overlap each other, the messages and the parcels.
+table MutedWord | text: Str {
+  van           | "van"
+  van_capitals  | "VAN"
+  part_of_word  | "Load"
+  jammed        | "jammed"
+  parcels       | "pk10"
+}
+
 type Step =
   | print(Message, Parcel, times: u8)
   | flood(Message)
   | follow(Parcel)
   | unfollow(Parcel)
+  | mute(MutedWord)
+  | unmute(MutedWord)
   | command
   | wait(u8)
 
@@ -358,7 +369,7 @@ fn check_session(steps: [Step]) {
       :print(_, _, _) | :flood(_) => for (message, parcel) in step.lines() {
         line = "{message.start} PK{parcel}"
         is_shown = folder.feed(line, after: now) is not none
-        is_first = seen.add(message)
+        is_first = not model.has_muted_word(line) and seen.add(message)
         if is_first or followed.has(parcel) { expect is_shown }
         if not followed.has(parcel) {
           expect is_shown == model.feed(line, now, now < replies_until)
@@ -372,6 +383,11 @@ fn check_session(steps: [Step]) {
         _ = followed.add(parcel)
       }
       :unfollow(parcel) => expect folder.unfollow("PK{parcel}") == followed.swap_remove(parcel)
+      :mute(word) => {
+        folder.mute(word.text, start + now)
+        model.mute(word.text)
+      }
+      :unmute(word) => expect folder.unmute(word.text) == model.unmute(word.text)
       :command => {
         folder.expect_reply(start + now)
         replies_until = now + 1s

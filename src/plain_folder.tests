@@ -1,12 +1,16 @@
-// A slow model of the rules on folding in NOTES.md. It keeps every line that it has learned, and
-// shares no code with the real thing. Words have to be separated by spaces. It leaves out times of
-// day, outlines, places that hold 17 plain words, and forgetting templates, which have tests of
-// their own.
+// A slow model of the rules on folding and muting in NOTES.md. It keeps every line that it has
+// learned, and shares no code with the real thing. Words have to be separated by spaces. It leaves
+// out times of day, outlines, places that hold 17 plain words, and forgetting templates, which have
+// tests of their own.
 
-pub type PlainFolder { counters: List<Group> = [], others: List<Group> = [] }
+pub type PlainFolder {
+  counters: List<Group> = [],
+  others: List<Group> = [],
+  muted: Set<Text> = Set(),
+}
 
-// A template's lines.
-type Group { learned: List<Sighting>, folded: List<Text> = [] }
+// A template's lines, or else those of a word that has been muted, which learns none.
+type Group { learned: List<Sighting> = [], folded: List<Text> = [], word: Text? = none }
 type Sighting { words: List<Text>, time: Duration }
 
 pub fn PlainFolder.new() -> PlainFolder { PlainFolder {} }
@@ -14,6 +18,14 @@ pub fn PlainFolder.new() -> PlainFolder { PlainFolder {} }
 // Returns whether the line is shown.
 pub fn PlainFolder.feed(edit self, line: Str, time: Duration, is_reply: Bool) -> Bool {
   sighting = Sighting { words: line.words().map(word => word + ""), time }
+  is_new = best_fit(@counters, sighting.words) is none and best_fit(@others, sighting.words) is none
+  for edit counter in @counters {
+    if counter.word is some(word) and @muted.has(word) and line.upper_ascii().contains(word) {
+      if is_new { @others.push(Group { learned: [sighting] }) } else { counter.folded.push(line) }
+      return is_new
+    }
+  }
+
   if best_fit(@counters, sighting.words) is some(at) {
     return @counters[at].feed(line, sighting, is_reply)
   }
@@ -26,6 +38,18 @@ pub fn PlainFolder.feed(edit self, line: Str, time: Duration, is_reply: Bool) ->
 
   if not is_reply { @others.push(Group { learned: [sighting] }) }
   true
+}
+
+pub fn PlainFolder.mute(edit self, word: Str) {
+  upper = word.upper_ascii()
+  if not @counters.any(group => group.word == upper) { @counters.push(Group { word: upper }) }
+  _ = @muted.add(upper)
+}
+
+pub fn PlainFolder.unmute(edit self, word: Str) -> Bool { @muted.swap_remove(word.upper_ascii()) }
+
+pub fn PlainFolder.has_muted_word(self, line: Str) -> Bool {
+  @muted.any(word => line.upper_ascii().contains(word))
 }
 
 pub fn PlainFolder.folded_lines(self) -> List<List<Text>> { @counters.map(group => group.folded) }
@@ -44,7 +68,7 @@ fn best_fit(groups: [Group], words: [Text]) -> Size? {
 }
 
 fn Group.score(self, words: [Text]) -> Int? {
-  first = @learned[0].words
+  first = (try @learned.first()).words
   if words.size != first.size { return none }
   compared = List
     .filled_by(words.size, at => at)
