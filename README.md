@@ -30,6 +30,8 @@ The command line is `flood [--log FILE] COMMAND [ARGUMENT...]`. Without `--log`,
 | `:search failed york` or `:s …` | find the lines so far that have all those words, whether shown or folded |
 | `:follow PK100042` or `:f …` | search for that parcel, and see every line that names it from now on |
 | `:unfollow [PARCEL]` or `:u` | stop following one parcel, or all of them |
+| `:mute printer` or `:m …` | fold the lines that have that word into a counter of their own, from now on |
+| `:unmute printer` | stop muting that word |
 | `:counters` or `:c` | list every counter, including those that don't fit on the screen |
 | `:quit` | stop the service, and leave |
 | `:help` | list these |
@@ -54,6 +56,21 @@ only that much is listed.
 The lines are read back from the log, even if it has been renamed. If some have gone, or can't be read,
 the title says how many were `not searched`. Until the search is done, the title says `searching`, and
 Esc, `:open` or another search abandons it. Searching 5,000,000 scans took 0.7 s, and folding them 2.6 s.
+
+## Muting
+
+     #4        327           muted: printer
+
+`:mute WORD` makes a counter at once, and later lines that have the word go there, whether rare, common
+or a reply. The word matches as in a search. A line with several muted words goes to the lowest-numbered
+of their counters. Muted lines teach the relay nothing about what's common. They're still logged, and a
+search finds them.
+
+Three kinds of line are shown even with a muted word: the first line of a new template, a line that names
+a followed parcel, and a line of over 64 KiB.
+
+After `:unmute WORD`, the counter keeps its number, count and lines, as `unmuted: WORD`. Muting the word
+again resumes it. Both commands ignore ASCII case.
 
 ## Limits
 

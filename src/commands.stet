@@ -6,6 +6,8 @@ pub type Request =
   | search(List<Text>)
   | follow(Text)
   | unfollow(Text?)
+  | mute(Text)
+  | unmute(Text)
   | counters
   | quit
   | help
@@ -17,6 +19,8 @@ table Command | usage: Str           | purpose: Str {
   search      | ":search WORD..."    | "find the lines so far that have all the words"
   follow      | ":follow PARCEL"     | "search for it, and show each later line that names it"
   unfollow    | ":unfollow [PARCEL]" | "stop following it, or all of them"
+  mute        | ":mute WORD"         | "fold the later lines that have the word into a counter"
+  unmute      | ":unmute WORD"       | "stop muting it"
   counters    | ":counters"          | "list every counter"
   quit        | ":quit"              | "stop the service, and leave"
   help        | ":help"              | "list these commands"
@@ -37,6 +41,8 @@ pub fn parse(line: Str) -> Request {
     (:follow, [parcel]) => :follow(parcel)
     (:unfollow, [parcel]) => :unfollow(parcel)
     (:unfollow, []) => :unfollow(none)
+    (:mute, [word]) => :mute(word)
+    (:unmute, [word]) => :unmute(word)
     (:counters, []) => :counters
     (:quit, []) => :quit
     (:help, []) => :help
@@ -44,9 +50,9 @@ pub fn parse(line: Str) -> Request {
   }
 }
 
-// A first letter will do, except for the one command that a slip of the finger mustn't run.
+// A first letter will do, except that :u is :unfollow, and a slip of the finger mustn't run :quit.
 fn Command.is_called(self, name: Str) -> Bool {
-  name == @name or (name == @name[..1] and self is not :quit)
+  name == @name or (name == @name[..1] and self is not :unmute | :quit)
 }
 
 pub fn help() -> List<Text> {
@@ -66,6 +72,9 @@ expect parse(":open x") fails Mistake { advice: "usage: :open NUMBER" }
 expect parse(":s failed  York") == :search(["failed", "York"])
 expect parse(":search") fails Mistake { advice: "usage: :search WORD..." }
 expect parse(":u") == :unfollow(none)
+expect parse(":m  Ink ") == :mute("Ink")
+expect parse(":unmute Ink") == :unmute("Ink")
+expect parse(":u Ink") == :unfollow("Ink")
 expect parse(":") == :help
 expect parse(":follow") fails Mistake { advice: "usage: :follow PARCEL" }
 expect parse(":é") fails Mistake { advice: "there's no command :é. Try :help" }

@@ -114,6 +114,26 @@ test "whenever :follow is typed in a flood, each of its lines is either found or
   })
 }
 
+test "a muted warning is counted and logged, and a search finds it" {
+  warnings = List.filled_by(4, n => "WARN label printer {n + 1} is low on paper\n")
+  steps = warnings.flat_map(warning => [ScriptStep.stdout(warning), :sleep(11s)])
+  with_relay(steps + [:sleep(1h)], flood => {
+    expect comes_to_show(flood, "1 received")
+    flood.type_text(":mute printer\r")
+    expect comes_to_show(flood, "\n #1          0           muted: printer\n")
+    _ = tasks.sleep(40s)
+    expect screen_of(flood).contains("4 received = 1 shown + 3 folded")
+    expect flood.terminal_output().count("is low on paper") == 1
+
+    flood.type_text(":open 1\r")
+    expect comes_to_show(flood, "#1: last 3 of 3")
+    expect screen_of(flood).contains("Esc closes\n{warnings[1..].join("")} 4 received")
+    flood.type_text(":s printer\r")
+    expect comes_to_show(flood, "4 of 4 found: printer")
+    expect read_file("log") == warnings.join("") and Exec.stdin_of(0) == ""
+  })
+}
+
 // Starts a search whose first read of the log doesn't return.
 fn with_stalled_search(scene: fn(HostProcess)) {
   with_relay([:stdout(scans(1000, 1100)), :sleep(1h)], flood => {

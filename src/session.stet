@@ -169,6 +169,8 @@ fn Session.submit(edit self, now: MonotonicTime) {
       @note("{parcel} isn't being followed")
     }
     :unfollow(none) => @folder.unfollow_all()
+    :mute(word) => @folder.mute(word, now)
+    :unmute(word) => if not @folder.unmute(word) { @note("{word} isn't muted") }
     :counters => {
       if @folder.counters.is_empty() { @note("nothing has been folded yet") }
       @list_counters()

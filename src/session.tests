@@ -120,12 +120,14 @@ test "a followed parcel's lines are shown, even with colors in its number" {
 }
 
 test "the relay answers its own commands, and the service gets none of them" {
-  var desk = Desk.new()
+  var desk = Desk.new(rows: 24)
   desk.flood(1000, 1100)
   (keys, answer) = each(
     (":counters\r", "> :counters\n #1         91           scan * at York\n"),
     (":help\r", "flood: :follow PARCEL"),
     (":help\r", "flood: :search WORD..."),
+    (":help\r", "flood: :mute WORD"),
+    (":help\r", "flood: :unmute WORD"),
     (":s\r", "flood: usage: :search WORD...\n"),
     (":s PK1  York\r", "\n searching 0%: PK1 York |"),
     (":unfollow PK1\r", "flood: PK1 isn't being followed"),
@@ -236,11 +238,85 @@ test ":follow searches up to just where it starts to show lines, and goes on onc
   expect is_shown_after == (cut < line.size)
 }
 
+fn Desk.warn(edit self, n: Int) {
+  @session.receive("WARN label printer {n} is low on paper\n", @now)
+}
+
+test "a line with several muted words goes to the first of their counters" {
+  var desk = Desk.new()
+  desk.warn(1)
+  desk.type_keys(":m PAPER\r:m printer\r:m paper\r")
+  desk.warn(2)
+  desk.session.receive("WARN label printer 3 is low on ink\n".repeat(2), desk.now)
+  desk.type_keys(":counters\r")
+  expect desk.look().contains(
+    "> :counters\n #1          1           muted: PAPER\n #2          2           muted: printer\n\n"
+  )
+}
+
+test "an unmuted word keeps its counter, and muting it again resumes that" {
+  var desk = Desk.new()
+  desk.warn(1)
+  desk.type_keys(":m printer\r")
+  for _ in 0..5 { desk.warn(1) }
+  desk.type_keys(":unmute PRINTER\r")
+  expect desk.look().contains("\n #1          5           unmuted: printer\n")
+
+  desk.warn(1)
+  desk.type_keys(":m Printer\r")
+  desk.warn(1)
+  expect desk.look().contains("PRINTER\nWARN label printer 1 is low on paper\n> :m Printer\n\n")
+  expect desk.look()
+    .contains("\n\n #1          6           muted: printer\n 8 received = 2 shown + 6 folded")
+  expect desk.session.unsent.is_empty()
+}
+
+test "a muted word matches as in a search, and doesn't hide a long line" {
+  var desk = Desk.new()
+  desk.warn(1)
+  desk.type_keys(":m printer\r")
+  desk.session.receive("WARN label prin\x1b[1mter 2 is low on paper\n", desk.now)
+  desk.session.receive("WARN label\x1b]0;printer\x07 maker 2 is low on paper\n", desk.now)
+  expect desk.look().contains("> :m printer\nWARN label maker 2 is low on paper\n\n")
+
+  desk.session.receive("printer {"x".repeat(70_000)}\n", desk.now)
+  expect desk.look().contains("muted: printer\n 4 received = 3 shown + 1 folded")
+  expect desk.close().count("x") == 70_000
+}
+
+test "a refused :mute or :unmute says why, and makes no counter" {
+  var desk = Desk.new()
+  (keys, answer) = each(
+    (":mute\r", "usage: :mute WORD"),
+    (":mute low paper\r", "usage: :mute WORD"),
+    (":unmute\r", "usage: :unmute WORD"),
+    (":unmute low paper\r", "usage: :unmute WORD"),
+    (":unmute ink\r", "ink isn't muted"),
+  )
+  desk.type_keys(keys)
+  expect desk.look().contains("\nflood: {answer}\n") and desk.session.folder.counters.is_empty()
+
+  desk.type_keys(":m ink\r:u\r:u ink\r")
+  expect desk.look().contains("\n #1          0           muted: ink\n")
+}
+
+test "a counter that has no lines yet can be opened, and catches up" {
+  var desk = Desk.new()
+  desk.warn(1)
+  desk.type_keys(":m printer\r:o 1\r\x1b[5~")
+  desk.warn(2)
+  expect desk.look().contains("#1: last 0 of 0, 1 since")
+  desk.type_keys("\x1b[6~")
+  expect desk.look().contains("\nWARN label printer 2 is low on paper\n 2 received")
+}
+
 table Keys | text: Str {
   open     | ":open 1\r"
   open_bad | ":open -9223372036854775808\r"
   follow   | ":follow PK1\r"
   search   | ":search PK1\r"
+  mute     | ":mute PK1\r"
+  unmute   | ":unmute PK1\r"
   help     | ":help\r"
   up       | "\x1b[5~"
   down     | "\x1b[6~"
