@@ -19,7 +19,7 @@ while True:
 """
 
 
-def check(name, opening, flood, typed_first=b""):
+def check(name, opening, flood, typed_first=b"", muted=()):
     for path, text in [("opening", opening), ("flood", flood)]:
         with open(path, "w") as file:
             file.write(text)
@@ -27,6 +27,11 @@ def check(name, opening, flood, typed_first=b""):
     delays = []
     with Relay(python(SERVICE)) as relay:
         relay.read_until(lambda: b"here comes the flood" in relay.output, "the flood", seconds=120)
+        for muted_word in muted:
+            relay.type(f":m {muted_word}\r".encode())
+            relay.read()
+        if muted:
+            relay.read_until(lambda: f":m {muted[-1]}".encode() in relay.output, "the last :mute", seconds=120)
         for n in range(9):
             pause_ends = time.monotonic() + 0.2 + 0.013 * n  # It mustn't keep step with the frames.
             relay.read_until(lambda: time.monotonic() > pause_ends, "a pause")
@@ -52,3 +57,7 @@ assert "19994 more in :counters" in check("20,000 counters", messages, messages)
 check("20,000 counters, and the most lines that a read can hold", messages, "\n" * 4096)
 check("paging a counter of the longest lines", ("wörd " * 10_000 + "\n") * 210, "tick\n" * 100,
       typed_first=b":open 1\r\x1b[6~")
+
+muted = [f"aa{word(n)}Za" for n in range(1000)]
+check("1,000 muted words, and the most lines that a read can hold", "", "a\n" * 4096, muted=muted)
+check("1,000 muted words, and the longest lines", "", "a" * 65_000 + "\n", muted=muted)
