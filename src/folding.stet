@@ -41,15 +41,18 @@ pub type Counter {
   source: Source,
   pub readonly count: Int = 0,
   pub readonly latest: Deque<Text> = Deque(),
-  last_folded: MonotonicTime,  // Until its first line, this is when it was made.
 }
   claim @latest.size == min(@count, lines_kept)
 
-// What brings lines to a counter.
-type Source = template(Template) | mute(Mute)
+// What brings lines to a counter. The box keeps counters small, since each line visits them all.
+type Source = template(Template) | mute(Box<Mute>)
 
-// `word` is as it was first typed.
-type Mute { word: Text, lower_word: Text, is_on: Bool = true }
+type Mute {
+  word: Text,  // As it was first typed.
+  lower_word: Text,
+  is_on: Bool = true,
+  last_active: MonotonicTime,  // When it last took a line, or else was made.
+}
   claim @lower_word == @word.lower_ascii()
 
 pub data ShownLine { text: Text, reason: Reason }
@@ -272,7 +275,7 @@ fn Folder.classify(edit self, line: [Word], now: MonotonicTime) -> Verdict {
     is_routine = @candidates[at].is_routine(line, now)
     if is_routine or not is_reply { @candidates[at].learn(line, now) }
     if not is_routine { return :show(:rare) }
-    @counters.push(Counter { source: :template(@candidates.remove(at)), last_folded: now })
+    @counters.push(Counter { source: :template(@candidates.remove(at)) })
     return :fold(@counters.size - 1)
   }
 
@@ -326,7 +329,7 @@ fn Folder.fold(edit self, line: Str, at: Size, now: MonotonicTime) {
 
 fn Counter.add(edit self, line: Str, now: MonotonicTime) {
   @count += 1
-  @last_folded = now
+  if edit @source is :mute(mute) { mute.last_active = now }
   if @latest.size == lines_kept { _ = @latest.pop_front() }
   @latest.push_back(line)
 }
@@ -341,7 +344,7 @@ pub fn Counter.label(self) -> Text {
 pub fn Counter.last_active(self) -> MonotonicTime {
   match @source {
     :template(template) => template.last_seen
-    :mute(_) => @last_folded
+    :mute(mute) => mute.last_active
   }
 }
 
@@ -387,8 +390,8 @@ pub fn Folder.mute(edit self, word: Str, now: MonotonicTime) {
   if @find_counter_for(word) is some(at) and edit @counters[at].source is :mute(mute) {
     mute.is_on = true
   } else {
-    mute = Mute { word, lower_word: word.lower_ascii() }
-    @counters.push(Counter { source: :mute(mute), last_folded: now })
+    mute = Mute { word, lower_word: word.lower_ascii(), last_active: now }
+    @counters.push(Counter { source: :mute(Box.of(mute)) })
   }
 }
 
