@@ -34,6 +34,13 @@ pub type Folder {
     every earlier in 0..later { not is_same_parcel(@followed[earlier], @followed[later]) }
   }
 
+  // No word has two counters, so one :unmute is always enough.
+  claim every later in 0..@counters.size {
+    every earlier in 0..later { not have_same_word(@counters[earlier], @counters[later]) }
+  }
+
+  claim @has_ever_muted or (every counter in @counters { counter.word() is none })
+
   // A parcel is followed until it's unfollowed.
   claim every method except [unfollow, unfollow_all] { (old @followed).is_prefix_of(@followed) }
 
@@ -94,6 +101,16 @@ pub fn Folder.receive(edit self, piece: Piece, now: MonotonicTime) {
       }
     }
   }
+
+  // Any other line with a muted word is muted, unless it fits no template.
+  claim if piece is :whole(line) and (old self).mutes(line) {
+    (any parcel in old @followed { line.lower_ascii().contains(parcel.lower_ascii()) })
+      or is_unfamiliar(old self, words.split(line))
+      or (was_muted(old self, self, line) and has_learned_nothing(old self, self))
+  }
+
+  // The service's output neither mutes a word nor unmutes one.
+  claim has_same_mutes(old self, self)
 
   // A line that fits no template is shown.
   claim if piece is :whole(line) and is_unfamiliar(old self, words.split(line)) {
@@ -166,8 +183,25 @@ spec fn Folder.is_first_to_mute(self, line: Str, at: Int) -> Bool {
     and (every earlier in 0..at { not @counters[earlier].mutes(line) })
 }
 
+spec fn Folder.mutes(self, line: Str) -> Bool {
+  any counter in @counters { counter.mutes(line) }
+}
+
 spec fn Counter.mutes(self, line: Str) -> Bool {
   @source is :mute(mute) and mute.is_on and line.lower_ascii().contains(mute.word.lower_ascii())
+}
+
+spec fn has_learned_nothing(before: Folder, after: Folder) -> Bool {
+  after.counters.size == before.counters.size
+    and after.candidates.size == before.candidates.size
+    and (every at in 0..after.counters.size {
+      if before.counters[at].source is :template(_) {
+        after.counters[at].source == before.counters[at].source
+      }
+    })
+    and (every at in 0..after.candidates.size {
+      after.candidates[at].knows_same_as(before.candidates[at])
+    })
 }
 
 // The counter at `at` has counted the line and kept it, and no other has.
@@ -226,6 +260,8 @@ fn Folder.names_followed_parcel(self, line: Str) -> Bool {
 }
 
 fn Folder.find_muting_counter(self, line: Str) -> Size? {
+  claim if result is some(at) { @is_first_to_mute(line, at) } else { not @mutes(line) }
+
   if not @has_ever_muted { return none }
   lower = line.lower_ascii()
   @counters.find_where(
@@ -236,6 +272,15 @@ fn Folder.find_muting_counter(self, line: Str) -> Size? {
 // Even a muted word can't hide the first line of a new template. That template is then remembered,
 // in a reply too, and kept from going stale. Otherwise its later lines would be shown as new.
 fn Folder.classify_muted(edit self, line: [Word], muted_at: Size, now: MonotonicTime) -> Verdict {
+  claim @counters == old @counters
+  claim if is_unfamiliar(old self, line) {
+    result is :show(:new_template)
+  } else {
+    result == :fold(muted_at) and has_learned_nothing(old self, self)
+  }
+
+  claim starts_template_only_if_shown(old self, self, line, result)
+
   if @counters.any(counter => counter.agreement(line) is not none) { return :fold(muted_at) }
   if closest(@candidates.size, at => @candidates[at].agreement(line)) is some(at) {
     @candidates[at].keep_fresh(now)
@@ -257,11 +302,8 @@ fn Folder.classify(edit self, line: [Word], now: MonotonicTime) -> Verdict {
     @counters.size == old @counters.size
   }
 
-  claim every first_words: List<Text> {
-    if @has_template(first_words) and not (old self).has_template(first_words) {
-      result is :show(:new_template) and first_words == line.map(word => word.text)
-    }
-  }
+  claim starts_template_only_if_shown(old self, self, line, result)
+  claim has_same_mutes(old self, self)
 
   is_reply = now < @replies_until
   if closest(@counters.size, at => @counters[at].agreement(line)) is some(at)
@@ -283,6 +325,19 @@ fn Folder.classify(edit self, line: [Word], now: MonotonicTime) -> Verdict {
   :show(:new_template)
 }
 
+spec fn starts_template_only_if_shown(
+  before: Folder,
+  after: Folder,
+  line: [Word],
+  verdict: Verdict,
+) -> Bool {
+  every first_words: List<Text> {
+    if after.has_template(first_words) and not before.has_template(first_words) {
+      verdict is :show(:new_template) and first_words == line.map(word => word.text)
+    }
+  }
+}
+
 fn Counter.agreement(self, line: [Word]) -> Int? {
   if @source is :template(template) { template.agreement(line) } else { none }
 }
@@ -290,9 +345,16 @@ fn Counter.agreement(self, line: [Word]) -> Int? {
 // Returns the position with the most agreement, and the earliest of those that tie.
 fn closest(count: Size, agreement: fn(Size) -> Int?) -> Size? {
   claim if result is some(at) { at < count and agreement(at) is not none }
+  claim if result is none {
+    every at in 0..count { (agreement(at) else -1) < 0 }
+  }
 
   var best: Size? = none, best_score = -1
   for at in 0..count {
+    invariant if best is none {
+      best_score == -1 and (every earlier in 0..at { (agreement(earlier) else -1) < 0 })
+    }
+
     if agreement(at) is some(score) and score > best_score { (best, best_score) = (at, score) }
   }
 
@@ -322,6 +384,7 @@ fn Folder.show(edit self, text: Str, reason: Reason) {
 
 fn Folder.fold(edit self, line: Str, at: Size, now: MonotonicTime) {
   claim is_only_taker(old self, self, line, at)
+  claim has_learned_nothing(old self, self) and has_same_mutes(old self, self)
 
   @received += 1
   @counters[at].add(line, now)
@@ -384,8 +447,47 @@ pub fn Folder.unfollow_all(edit self) {
   @followed.clear()
 }
 
+pub spec fn Folder.is_muted(self, word: Str) -> Bool {
+  any counter in @counters { counter.is_on() and counter.word() == word.lower_ascii() }
+}
+
+spec fn Counter.word(self) -> Str? {
+  if @source is :mute(mute) { mute.word.lower_ascii() } else { none }
+}
+
+spec fn Counter.is_on(self) -> Bool { @source is :mute(mute) and mute.is_on }
+
+spec fn have_same_word(a: Counter, b: Counter) -> Bool {
+  a.word() is not none and a.word() == b.word()
+}
+
+// Each counter mutes the word that it did, if any, and a new one mutes none.
+pub spec fn has_same_mutes(before: Folder, after: Folder) -> Bool {
+  after.counters.size >= before.counters.size
+    and (every at in 0..after.counters.size { after.muted_at(at) == before.muted_at(at) })
+}
+
+spec fn Folder.muted_at(self, at: Int) -> Str? {
+  if @counters.get(at) is some(counter) and counter.is_on() { counter.word() } else { none }
+}
+
+// The totals are the same, each counter has its number and its lines, and any new one is empty.
+pub spec fn has_same_past(before: Folder, after: Folder) -> Bool {
+  after.received == before.received
+    and after.shown == before.shown
+    and after.counters.size >= before.counters.size
+    and (every at in 0..after.counters.size { has_same_lines(before, after, at) })
+}
+
 // Makes a counter for the word, or resumes the one that it has.
 pub fn Folder.mute(edit self, word: Str, now: MonotonicTime) {
+  claim every other: Text {
+    @is_muted(other) == ((old self).is_muted(other) or other.lower_ascii() == word.lower_ascii())
+  }
+
+  claim has_same_past(old self, self)
+  claim if (old self).is_muted(word) { identical(self, old self) }
+
   @has_ever_muted = true
   if @find_counter_for(word) is some(at) and edit @counters[at].source is :mute(mute) {
     mute.is_on = true
@@ -397,6 +499,13 @@ pub fn Folder.mute(edit self, word: Str, now: MonotonicTime) {
 
 // Returns false if the word wasn't muted.
 pub fn Folder.unmute(edit self, word: Str) -> Bool {
+  claim result == (old self).is_muted(word)
+  claim every other: Text {
+    @is_muted(other) == ((old self).is_muted(other) and other.lower_ascii() != word.lower_ascii())
+  }
+
+  claim has_same_past(old self, self)
+
   if @find_counter_for(word) is some(at) and edit @counters[at].source is :mute(mute) {
     return replace(edit mute.is_on, false)
   }

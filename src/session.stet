@@ -41,8 +41,9 @@ pub type Session {
   // Nothing else is taken for the service's output.
   claim every method except [receive, close] { @splitter.output == old @splitter.output }
 
-  // Only a typed command changes what's followed.
+  // Only a typed command changes what's followed or muted.
   claim every method except [press, submit] { @folder.followed == old @folder.followed }
+  claim every method except [press, submit] { folding.has_same_mutes(old @folder, @folder) }
 
 pub fn Session.new(size: (Int, Int), palette: colors.ColorSupport, now: MonotonicTime) -> Session {
   Session { rates: Rates.new(now), screen: Screen.new(size, palette) }
@@ -61,6 +62,7 @@ pub fn Session.receive(edit self, output: [u8], now: MonotonicTime) {
   for at, piece in pieces {
     invariant @folder.pieces == old @folder.pieces + pieces[..at]
     invariant (old @folder.queued).is_prefix_of(@folder.queued)
+    invariant folding.has_same_mutes(old @folder, @folder)
     invariant texts_of(@screen.waiting) == texts_due(old self, @folder)
 
     fold_or_print(piece, edit @folder, edit @screen, now)
@@ -84,6 +86,7 @@ fn fold_or_print(piece: Piece, edit folder: Folder, edit screen: Screen, now: Mo
   proved require folder.unprinted.is_empty() and has_true_totals(folder)
   claim folder.unprinted.is_empty() and has_true_totals(folder)
   claim folder.pieces == old folder.pieces + [piece] and folder.followed == old folder.followed
+  claim folding.has_same_mutes(old folder, folder)
   claim (old screen.waiting).is_prefix_of(screen.waiting)
   claim (folder.queued == old folder.queued and screen.waiting == old screen.waiting)
     or (folder.queued == old folder.queued + [piece]
@@ -125,6 +128,24 @@ pub fn Session.press(edit self, event: tui.Event, now: MonotonicTime) {
   // A search changes no total or counter, and sends nothing to the service.
   claim every commands.parse returned request {
     if request is :search(_) { identical(@folder, old @folder) and @unsent == old @unsent }
+  }
+
+  // :mute and :unmute do as they say, leave the earlier lines alone, and send nothing either.
+  claim every commands.parse returned request {
+    if request is :mute(word) | :unmute(word) {
+      @folder.is_muted(word) == (request is :mute(_))
+        and folding.has_same_past(old @folder, @folder)
+        and @unsent == old @unsent
+    }
+  }
+
+  // Nothing else mutes a word or unmutes it.
+  claim every word: Text {
+    if @folder.is_muted(word) != (old @folder).is_muted(word) {
+      any commands.parse returned request {
+        request is :mute(named) | :unmute(named) and named.lower_ascii() == word.lower_ascii()
+      }
+    }
   }
 
   match event {

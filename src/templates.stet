@@ -80,6 +80,11 @@ pub spec fn Template.fixed_words_match(self, line: [Word]) -> Bool {
 // The words of the line that started the template.
 pub spec fn Template.first_words(self) -> [Text] { @slots.map(slot => slot.first) }
 
+// Whether the two have learned the same, so that they agree on what fits and what's common.
+pub spec fn Template.knows_same_as(self, other: Template) -> Bool {
+  @slots == other.slots and @streak == other.streak
+}
+
 spec fn Values.has_only(self, text: Str) -> Bool {
   @last_overflow is none and (every value in @listed { value.text == text })
 }
@@ -98,6 +103,7 @@ pub fn Template.new(line: [Word], now: MonotonicTime) -> Template {
 // Returns how many of the line's words agree with the template, or none if the line doesn't fit it.
 pub fn Template.agreement(self, line: [Word]) -> Int? {
   claim (result is not none) == @fits(line)
+  claim if result is some(agreed) { agreed >= 0 }
 
   if line.size != @slots.size { return none }
   var agreed = 0, differed = 0
