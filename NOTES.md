@@ -36,10 +36,9 @@ Folding:
 - A counter keeps its number and is never dropped. Of the templates with no counter, the stalest are forgotten beyond 1,000, or 100,000 words.
 
 Muting:
-- A line that has a muted word and fits any template goes to the lowest-numbered of its words' counters, unless it names a followed parcel or is over 64 KiB.
-- Such a line teaches nothing about what's common. It only keeps its template from going stale and being forgotten.
-- One that fits no template is shown, and starts one, even in a reply. So the rest of that reply's lines of that shape are muted. No other reply starts a template, so one that came before `:mute` is new once more.
-- A word has one counter for good, whether muted or not, labeled as it was first typed. That counter is active for 10 s after it's made, and after each of its lines.
+- A muted line keeps its template from going stale and being forgotten.
+- A line that has a muted word and fits no template is shown, and starts one, even in a reply. That's one sighting. So the rest of that reply's lines of that shape are muted. No other reply starts a template, so one that came before `:mute` is new once more.
+- A word has one counter for good, labeled as it was first typed. That counter is active for 10 s after it's made, and after each of its lines.
 
 Lines and the screen:
 - A line ends at a line feed, or at the end of the output. Until then it isn't counted, and its end is drawn below the printed lines, in up to a third of the screen.

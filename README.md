@@ -79,6 +79,9 @@ again resumes it. Both commands ignore ASCII case.
 - A reply that takes over 1 s, or has the flood's shape, can be folded. Read it with `:open`, or in the log.
 - There's no list of words that are always shown. An odd value can be folded where values vary freely,
   such as `at UNKNOWN` among 17 depots. `:follow UNKNOWN` shows it.
+- A muted word also hides other messages that have it and fit a known template, such as `printer 3 is low
+  on ink` after `printer 1 is low on paper`. Each muted word is looked for in each line, so 100 of them
+  made folding about three times slower.
 - Counters are never dropped, so memory grows with them. 100 counters of 32,000-word lines took 740 MB.
 - `:open` reaches back 200 lines. `:search` finds the rest.
 - Don't count on a search to notice an edit in place that keeps the log's size. Checksums nearly always
@@ -115,8 +118,8 @@ given. Some indexes and sums are checked at run time.
   until its write to the log has succeeded.
 - Each line is counted once, and lines shown plus the counters' totals always equal lines received. The
   closing total is the number of lines in that output, even if the last has no line feed.
-- A folded line adds one to just one counter, whose template it fits, and joins that counter's last 200
-  lines. A shown line adds to none.
+- A folded line adds one to just one counter, whose template it fits or whose muted word it has, and joins
+  that counter's last 200 lines. A shown line adds to none.
 - Each line that isn't folded, and each part of a long line, is handed to the drawing library for the
   next frame, in order. Each frame is written, unless the terminal has been lost.
 
@@ -125,9 +128,11 @@ again repeats nothing, that removing a line's escape sequences leaves the rest o
 stalled terminal isn't taken for lost, and that a frame's bytes put those lines on the screen.
 
 **New messages.** It's proved that:
-- A line that fits no template is shown, where fitting is the first rule on folding in NOTES.md.
+- A line that fits no template is shown, even with a muted word. Fitting is the first rule on folding in
+  NOTES.md.
 - The line that starts a template is shown, even if a stale template is forgotten to make room for it.
-- A folded line has its template's own word in every place where that template has never varied.
+- Unless it's muted, a folded line has its template's own word in every place where that template has
+  never varied.
 
 It's only tested how a line is split into words, labels and numbers, which template wins when several
 fit, and what counts as common: that routine lines do get folded, and rare values don't. Drawn sessions
@@ -137,9 +142,22 @@ differs from a flood just in places that have varied. NOTES.md says when one is 
 **Followed parcels.** It's proved that:
 - `:follow` follows its parcel until an `:unfollow` of that parcel, or of all. Unfollowing one leaves the
   others.
-- A line whose text has a followed parcel's number in it, ignoring ASCII case, is shown.
+- A line whose text has a followed parcel's number in it, ignoring ASCII case, is shown, even with a
+  muted word.
 
 Turning your keys into those commands is only tested.
+
+**Muting.** It's proved that:
+- `:mute` mutes its word until an `:unmute` of it, ignoring ASCII case. No word has two counters, and
+  muting a muted word changes no counter.
+- A line whose text has a muted word goes to the lowest-numbered counter that mutes it, unless it fits no
+  template, names a followed parcel or comes in parts. It then changes nothing that a template has learned.
+- `:mute` and `:unmute` change no total, and no counter's number, count or lines, and send the service
+  nothing.
+
+What's proved of logging and searching holds for muted lines too. It's only tested that your keys become
+those commands, what the labels say, and that a muted message's template is remembered, so that its next
+line isn't shown as new. The drawn sessions and their plain model include muting.
 
 **Searching.** It's proved that:
 - `:search` and `:follow` ask for a search of just the lines that have ended by then. `:follow` starts
