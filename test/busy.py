@@ -27,10 +27,8 @@ def check(name, opening, flood, typed_first=b"", muted=()):
     delays = []
     with Relay(python(SERVICE)) as relay:
         relay.read_until(lambda: b"here comes the flood" in relay.output, "the flood", seconds=120)
-        for muted_word in muted:
-            relay.type(f":m {muted_word}\r".encode())
-            relay.read()
         if muted:
+            relay.type("".join(f":m {each}\r" for each in muted).encode())
             relay.read_until(lambda: f":m {muted[-1]}".encode() in relay.output, "the last :mute", seconds=120)
         for n in range(9):
             pause_ends = time.monotonic() + 0.2 + 0.013 * n  # It mustn't keep step with the frames.
