@@ -81,7 +81,7 @@ again resumes it. Both commands ignore ASCII case.
   such as `at UNKNOWN` among 17 depots. `:follow UNKNOWN` shows it.
 - A muted word also hides other messages that have it and fit a known template, such as `printer 3 is low
   on ink` after `printer 1 is low on paper`. Each muted word is looked for in each line, so 100 of them
-  made folding about three times slower.
+  made folding three or four times slower.
 - Counters are never dropped, so memory grows with them. 100 counters of 32,000-word lines took 740 MB.
 - `:open` reaches back 200 lines. `:search` finds the rest.
 - Don't count on a search to notice an edit in place that keeps the log's size. Checksums nearly always
