@@ -113,15 +113,15 @@ about calls that return, so they don't rule out a panic or a hang, and they take
 given. Some indexes and sums are checked at run time.
 
 **Counting.** It's proved that:
-- Every byte that's read is logged, and then cut into lines, once and in order, unless the log has been
-  given up. A failed write only gives it up while the relay is quitting. Nothing is shown or folded
+- Every byte that's read is logged, and then cut into lines, once and in order, unless the relay has given
+  up on the log. A failed write only makes it give up while it's quitting. Nothing is shown or folded
   until its write to the log has succeeded.
 - Each line is counted once, and lines shown plus the counters' totals always equal lines received. The
   closing total is the number of lines in that output, even if the last has no line feed.
 - A folded line adds one to just one counter, whose template it fits or whose muted word it has, and joins
   that counter's last 200 lines. A shown line adds to none.
-- Each line that isn't folded, and each part of a long line, is handed to the drawing library for the
-  next frame, in order. Each frame is written, unless the terminal has been lost.
+- Each line that isn't folded is handed to the drawing library, in order, and a very long one in parts.
+  Each frame that it draws is written, unless your terminal has been lost.
 
 It's only tested that all of the service's output gets read, that a write to the log which is tried
 again repeats nothing, that removing a line's escape sequences leaves the rest of it, that a working or
@@ -129,15 +129,14 @@ stalled terminal isn't taken for lost, and that a frame's bytes put those lines 
 
 **New messages.** It's proved that:
 - A line that fits no template is shown, even with a muted word. Fitting is the first rule on folding in
-  NOTES.md.
+  NOTES.md. It doesn't compare two words that both have a digit, so quite different messages can fit.
 - The line that starts a template is shown, even if a stale template is forgotten to make room for it.
-- Unless it's muted, a folded line has its template's own word in every place where that template has
-  never varied.
 
-It's only tested how a line is split into words, labels and numbers, which template wins when several
-fit, and what counts as common: that routine lines do get folded, and rare values don't. Drawn sessions
-of look-alike messages compare that with a plain model. So only tests keep a new message visible if it
-differs from a flood just in places that have varied. NOTES.md says when one is folded, or a reply is.
+Whether a line that fits a template is rare or common is only tested. So only tests keep a first
+`status=FAILED` visible in a flood of `status=ok`, even if that word has never varied. NOTES.md says when
+such a line is folded, or a reply is. It's also only tested how a line is split into words, labels and
+numbers, and which template wins when several fit. Random sessions of look-alike messages compare folding
+with a plain model.
 
 **Followed parcels.** It's proved that:
 - `:follow` follows its parcel until an `:unfollow` of that parcel, or of all. Unfollowing one leaves the
@@ -151,28 +150,28 @@ Turning your keys into those commands is only tested.
 - `:mute` mutes its word until an `:unmute` of it, ignoring ASCII case. No word has two counters, and
   muting a muted word changes no counter.
 - A line whose text has a muted word goes to the lowest-numbered counter that mutes it, unless it fits no
-  template, names a followed parcel or comes in parts. It then changes nothing that a template has learned.
+  template, names a followed parcel or is so long that it's shown in parts. A line that goes there changes
+  nothing that a template has learned.
 - `:mute` and `:unmute` change no total, and no counter's number, count or lines, and send the service
   nothing.
 
 What's proved of logging and searching holds for muted lines too. It's only tested that your keys become
 those commands, what the labels say, and that a muted message's template is remembered, so that its next
-line isn't shown as new. The drawn sessions and their plain model include muting.
+line isn't shown as new. The random sessions and their plain model include muting.
 
 **Searching.** It's proved that:
 - `:search` and `:follow` ask for a search of just the lines that have ended by then. `:follow` starts
   following in that same step.
 - `:search` changes no total or counter, and sends the service nothing. A search writes no file. Its
   progress and results change only what's open, and nothing once the search is no longer wanted.
-- Of the lines that a search puts together, it counts just those that have every word, ignoring ASCII
-  case. It counts no line number twice, or beyond those covered, and keeps the first and last 500.
-- Each covered line that ends in what's read back is searched, unless it's marked as missing a part.
-- Each stretch of the log that's indexed has its true line number, whatever has gone before it.
+- Of the lines that a search looks at, it counts just those that have every word, ignoring ASCII case. It
+  counts no line number twice, and none beyond the lines that it was asked to cover.
 
-It's only tested that what's read back is this run's output, and all that's left of it, that a line's
-text is put together rightly, however long, that a missing part is noticed, which keys abandon a search,
-and how results are drawn. Drawn sessions, in which others add to the log, cut it and replace it, compare
-searches with a plain model. It's also only tested that Ctrl-C and `:quit` don't wait for a search.
+It's only tested that a search looks at every line of this run that's still in the log, whole and however
+long, and at no other. So are the number `not searched`, and that the results list the right lines, with
+their true numbers. Random sessions, in which others add to the log, cut it and replace it, compare
+searches with a plain model. It's also only tested when a search is abandoned, and that Ctrl-C and `:quit`
+don't wait for one.
 
 **Ctrl-C.** It's proved that a later signal key never drops a Ctrl-C that's waiting to be sent. That it
 arrives, and how soon, is only tested. On a real pseudo-terminal it took under 5 ms with 200,000 lines a
