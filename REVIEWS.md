@@ -61,3 +61,66 @@ accepted aren't repeated here.
 - **`:mute` may draw no counter.** On 24 rows, six busy counters are enough to leave it only in `:counters`.
 - **A progress line that uses only carriage returns is never folded.** 5,000 updates of `\rscanned N parcels`
   filled the screen as one long line.
+
+## 2027-01-08, at 05d832d
+
+I looked where the review above didn't: input that's waiting for the service, what stays in the scrollback,
+and how the service starts and ends. I ran the built program on real pseudo-terminals and in tmux 3.3a, and
+found two more bugs. The code hasn't changed, so the three above still stand.
+
+These showed none: single resizes, with a counter open or not; C1 controls, bidi marks, emoji and blank
+lines; typing such text; 4,095-byte lines queued for a busy service; Ctrl-C behind a 1 MB paste; suspending
+and resuming the relay; Ctrl-C, `:quit` and SIGTERM as it starts; the exit code and last line of 150 runs
+that left orphans; killing the keeper or the relay; a log at its size limit that was then freed, emptied,
+renamed or removed; Python and bash as the service; its signals, limits and non-UTF-8 arguments; and 200,000
+lines of 1,500 templates, which took 37 s. I didn't try a slow disk or another user's service.
+
+### Bugs
+
+**1. After Ctrl-C, the service gets a command that nobody typed.**
+- Input: the service is busy, and reads its input once it's interrupted:
+
+      import sys, time
+      try: time.sleep(60)
+      except KeyboardInterrupt: pass
+      open("got", "w").write(sys.stdin.read())
+
+  Paste the 2,000 lines `cancel parcel PK100000` to `cancel parcel PK101999`, and wait until the last is
+  echoed. Press Ctrl-C. Then type `status`, Enter and Ctrl-D.
+- Right: the service gets each pasted line whole or not at all, and then `status` as a line of its own.
+  README.md says that what you type goes to the service at Enter, and the screen shows `> status`.
+- Seen: the last line of `got` is `cancel parcel PK100status`, and `status` never arrives. With a bare
+  Enter in place of `status`, it's `cancel parcel PK100`, a well-formed command about another parcel. The
+  only note is `dropped 30,640 bytes of unsent input`, and the input line is empty. It takes a paste of over
+  about 15 KB, and where the line is cut varies with how the paste arrives.
+
+**2. Resizing a tmux window erases lines that were counted as shown.**
+- Input: in an 80x24 tmux window, run `flood bash s.sh 0.1`, where s.sh is:
+
+      for i in $(seq 300); do echo "scan PK$((100000+i)) depot=York status=ok"; done
+      for w in {a..e}{a..h}; do echo "alert$w=1"; sleep $1; done; sleep 100
+
+  After 1 s, narrow it as a drag would, by `tmux resize-window -x N` for N from 79 down to 40, 30 ms apart.
+  Once the alerts have ended, read `tmux capture-pane -p -J -S -`.
+- Right: all 40 alerts are on the screen or in the scrollback, as they are without the relay, or without the
+  resize. Each is a new template's first line, and NOTES.md says that no line to be shown is dropped.
+- Seen: in each of five runs, two or three are gone, such as `alertch=1` and `alertda=1`. Stale counter rows
+  are left among the rest. The totals still say `340 received = 49 shown + 291 folded`, and nothing warns
+  of the loss. The log has them.
+- Dragging it taller lost two in one run of five. A silent service loses lines too: with `s.sh 0`, the
+  widths 120, 40 and 120, 0.1 s apart, erased the last two alerts in each of three runs. With 0.3 s between
+  such resizes, nothing was lost.
+
+### For the owner to decide
+
+I saw each of these. NOTES.md allows the first two, and nothing mentions the third.
+
+- **A start script that filters its output loses its last words.** The script is
+  `exec > >(while read l; do echo "$(date +%T) $l"; done) 2>&1; echo starting; echo "FATAL bad config"; exit 1`.
+  Under the relay, the error never appeared in five runs, and the log of the last was empty. Run from a
+  shell, it appeared each time. So the hangup isn't quite "as at any terminal", as NOTES.md has it.
+- **Ctrl-C doesn't take back commands that the service hasn't read.** After a mistaken paste of 1,000
+  `cancel` lines into a busy service, Ctrl-C interrupted it, and it then read all 1,000. The relay gave no
+  note. A plain terminal throws unread lines away at Ctrl-C.
+- **The service doesn't inherit open files.** `flood cat <(echo config)` fails with `/dev/fd/63: No such
+  file or directory`, so a service can't be given its settings that way, or by `3<file`.
