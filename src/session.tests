@@ -77,6 +77,15 @@ test "Ctrl-C drops what was typed ahead, and is sent itself if it wasn't a signa
   expect desk.session.unsent == [3]
 }
 
+test "Ctrl-C doesn't cut a line that the service has part of" {
+  var desk = Desk.new()
+  desk.type_keys("cancel parcel PK100000\rcancel parcel PK100001\r")
+  desk.session.mark_sent("cancel parcel PK100".size)
+  desk.type_keys("\x03status\r")
+  expect desk.session.unsent == "000\rstatus\r".bytes
+  expect desk.look().contains("dropped 23 bytes")
+}
+
 test "a service that reads signal keys for itself gets both of two quick ones" {
   var desk = Desk.new()
   second = each(SignalKey.all)
