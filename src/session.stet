@@ -29,6 +29,7 @@ pub type Session {
   viewer: Viewer? = none,
   latest_search: Int = 0,  // Searches are numbered, so that an abandoned one's reports are ignored.
   alarm: Text? = none,
+  sent: ProofOnly<List<u8>> = proof_only([]),  // All the input that the service has taken.
 }
   // Each line of the output has reached the folder once, in order, and has been counted.
   claim @folder.pieces == @splitter.pieces
@@ -44,6 +45,28 @@ pub type Session {
   // Only a typed command changes what's followed or muted.
   claim every method except [press, submit] { @folder.followed == old @folder.followed }
   claim every method except [press, submit] { folding.has_same_mutes(old @folder, @folder) }
+
+  // The service is never left with part of a line. Once it has some, the rest comes next.
+  claim not ends_mid_line(@sent + @unsent)
+  claim every method except [mark_sent] { @owed_input() == (old self).owed_input() }
+
+// Whether the byte is the last of a line, or a key that's sent by itself.
+fn ends_entry(byte: u8) -> Bool { byte == '\r' or byte == end_of_input or is_signal_key(byte) }
+
+fn is_signal_key(byte: u8) -> Bool {
+  byte == SignalKey.interrupt.byte or byte == SignalKey.quit.byte
+}
+
+spec fn ends_mid_line(input: [u8]) -> Bool { input.last() is some(byte) and not ends_entry(byte) }
+
+// The rest of the line that the service has part of, if there is one.
+spec fn Session.owed_input(self) -> [u8] {
+  if ends_mid_line(@sent) and @unsent.find_where(byte => ends_entry(byte)) is some(end) {
+    @unsent[..end + 1]
+  } else {
+    []
+  }
+}
 
 pub fn Session.new(size: (Int, Int), palette: colors.ColorSupport, now: MonotonicTime) -> Session {
   Session { rates: Rates.new(now), screen: Screen.new(size, palette) }
@@ -270,7 +293,12 @@ fn Session.echo(edit self, typed: Str) {
   @screen.print(row("{prompt}{typed}", tui.Style { color: :green }))
 }
 
-pub fn Session.mark_sent(edit self, size: Size) { @unsent.remove_range(0, size) }
+pub fn Session.mark_sent(edit self, size: Size) {
+  claim @sent + @unsent == old @sent + old @unsent
+
+  @sent = proof_only(@sent + @unsent[..size])
+  @unsent.remove_range(0, size)
+}
 
 // As at a terminal, a signal key drops what was typed ahead of it, except for other such keys. If
 // no signal could be sent, the service gets the key itself.
@@ -284,7 +312,7 @@ pub fn Session.press_signal_key(edit self, key: SignalKey, was_signaled: Bool, n
 
   @echo("{@editor.text()}{key.echo}")
   @editor = tui.Editor.new(@editor.history)
-  kept = @unsent.filter(byte => byte == SignalKey.interrupt.byte or byte == SignalKey.quit.byte)
+  kept = @unsent.filter(is_signal_key)
   dropped = @unsent.size - kept.size
   if dropped > 0 {
     @note("dropped {dropped.with_noun("byte", "bytes")} of unsent input")

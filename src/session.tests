@@ -86,6 +86,45 @@ test "Ctrl-C doesn't cut a line that the service has part of" {
   expect desk.look().contains("dropped 23 bytes")
 }
 
+const signal_keys = ascii_set("\x03\x1c")
+
+type Exchange = line(width: u8) | end_of_input | signal(SignalKey, was_signaled: Bool) | read(u8)
+
+test "each line arrives whole and in order, or else is counted as dropped" (
+  exchanges: List<Exchange>,
+) {
+  var desk = Desk.new(rows: 80), typed = List<Text>(), got = List<u8>()
+  for at, exchange in exchanges.first_items(30) {
+    match exchange {
+      :line(width) => {
+        typed.push("{at}{"x".repeat(Int(width) % 8)}.\r")
+        desk.type_keys(typed[typed.size - 1])
+      }
+      :end_of_input => {
+        typed.push("\x04")
+        desk.type_keys("\x04")
+      }
+      :signal(key, was_signaled) => desk.session.press_signal_key(key, was_signaled, desk.now)
+      :read(size) => {
+        taken = copy desk.session.unsent.first_items(Int(size) % 16)
+        got.extend(taken)
+        desk.session.mark_sent(taken.size)
+      }
+    }
+  }
+
+  // Signal keys may come between the lines, but not inside one.
+  var rest = concat([got, desk.session.unsent]).utf8_lossy(), missing = 0
+  for entry in typed {
+    rest = rest[rest.skip(0, signal_keys)..]
+    if rest.starts_with(entry) { rest = rest[entry.size..] } else { missing += entry.size }
+  }
+
+  expect rest.trim_chars(signal_keys).is_empty()
+  notes = desk.look().split_text("dropped ").list()[1..].map(note => note.cut(' ').0.to_int())
+  expect notes.sum(size => size else panic("a note gives a number")) == missing
+}
+
 test "a service that reads signal keys for itself gets both of two quick ones" {
   var desk = Desk.new()
   second = each(SignalKey.all)
