@@ -19,6 +19,7 @@
 11. A search changes no total, no counter, nothing about what's folded and nothing in the log, and the relay never waits for one before it ends.
 12. A muted line is still in the log, and a search still finds it.
 13. Muting and unmuting change nothing about the lines that came before, and send the service nothing.
+14. The service gets each line that I send whole or not at all, and never joined to another.
 
 ## Other rules
 
@@ -57,7 +58,7 @@ Searching:
 
 Input and ending:
 - A typed line of over 4,095 bytes is refused, since the service's terminal would cut it short.
-- Ctrl-C signals the service's foreground job, and drops text that the relay hasn't sent yet. A service that has turned that key off gets the key itself, behind any input that its terminal already holds. Ctrl-Z does nothing.
+- Ctrl-C signals the service's foreground job, and drops the lines that the relay hasn't begun to send. A line that it has begun is finished, and isn't counted as dropped. A service that has turned that key off gets the key itself, behind that line and any input that its terminal already holds. Ctrl-Z does nothing.
 - After a signal, the relay ends within about 20 s even if its terminal is never read again.
 - During a stop, a process that outlives the command gets SIGURG every 20 ms, which does nothing by default. That's how the relay learns that the group has gone.
 - If the command ends by itself, a process that outlives it is hung up on, as at any terminal. If it runs on, its later output isn't logged.

@@ -76,6 +76,8 @@ again resumes it. Both commands ignore ASCII case.
 
 - A full disk holds the service, under a red warning, until there's room or you stop it.
 - A password is shown as it's typed. What you type isn't logged.
+- Ctrl-C doesn't take back the lines that the service's terminal already holds, which can be 20 KB. If
+  over 4 KB are waiting and the service throws its input away, as by `tcflush`, it may get a line's end.
 - A reply that takes over 1 s, or has the flood's shape, can be folded. Read it with `:open`, or in the log.
 - There's no list of words that are always shown. An odd value can be folded where values vary freely,
   such as `at UNKNOWN` among 17 depots. `:follow UNKNOWN` shows it.
@@ -180,8 +182,10 @@ lines, it took about 15 ms, and up to 100 ms if they're all zero-width character
 the counters, and was 450 ms while listing 100 of 32,000 words each. A service that reads Ctrl-C as a key
 only gets it once it has read the input before it.
 
-**Typing.** It's proved that the service's output never changes what you've typed. That the input line
-stays put is only tested, and so are the other commands, and how the counters and totals are drawn.
+**Typing.** It's proved that the service's output never changes what you've typed, and that once the
+service has part of a line, the rest of it is next to be sent, even after Ctrl-C. It's only tested that
+the other lines arrive whole or are counted as dropped, and that the input line stays put. So are the
+other commands, and how the counters and totals are drawn.
 
 **The log** is only tested to be complete after Ctrl-C, a signal, a hangup or a full disk, and under
 simulated faults, whenever the relay ends with the service's own exit code. If another program adds to

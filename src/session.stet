@@ -25,6 +25,7 @@ pub type Session {
   screen: Screen,
   editor: tui.Editor = tui.Editor.new([]),
   pub readonly unsent: List<u8> = [],  // What has been typed, and the service has yet to take.
+  is_mid_line: Bool = false,           // The service has taken just part of a line.
   pub readonly is_quitting: Bool = false,
   viewer: Viewer? = none,
   latest_search: Int = 0,  // Searches are numbered, so that an abandoned one's reports are ignored.
@@ -47,7 +48,7 @@ pub type Session {
   claim every method except [press, submit] { folding.has_same_mutes(old @folder, @folder) }
 
   // The service is never left with part of a line. Once it has some, the rest comes next.
-  claim not ends_mid_line(@sent + @unsent)
+  claim not ends_mid_line(@sent + @unsent) and @is_mid_line == ends_mid_line(@sent)
   claim every method except [mark_sent] { @owed_input() == (old self).owed_input() }
 
 // Whether the byte is the last of a line, or a key that's sent by itself.
@@ -296,23 +297,26 @@ fn Session.echo(edit self, typed: Str) {
 pub fn Session.mark_sent(edit self, size: Size) {
   claim @sent + @unsent == old @sent + old @unsent
 
+  if @unsent[..size].last() is some(byte) { @is_mid_line = not ends_entry(byte) }
   @sent = proof_only(@sent + @unsent[..size])
   @unsent.remove_range(0, size)
 }
 
-// As at a terminal, a signal key drops what was typed ahead of it, except for other such keys. If
-// no signal could be sent, the service gets the key itself.
+// As at a terminal, a signal key drops what was typed ahead of it, except for other such keys and
+// the rest of a line that the service has part of. If no signal could be sent, the service gets the
+// key itself.
 pub fn Session.press_signal_key(edit self, key: SignalKey, was_signaled: Bool, now: MonotonicTime) {
   // No Ctrl-C is lost, whether it's this key or one that's still waiting to be sent.
   claim @unsent.count_of(0x03)
     == (old @unsent).count_of(0x03) + Int(key is :interrupt and not was_signaled)
 
   // It doesn't wait behind anything else that was typed.
-  claim every byte in @unsent { byte == 0x03 or byte == 0x1c }
+  claim every byte in @unsent[@owed_input().size..] { byte == 0x03 or byte == 0x1c }
 
   @echo("{@editor.text()}{key.echo}")
   @editor = tui.Editor.new(@editor.history)
-  kept = @unsent.filter(is_signal_key)
+  owed = if @is_mid_line and @unsent.find_where(ends_entry) is some(end) { end + 1 } else { 0 }
+  kept = concat([@unsent[..owed], @unsent[owed..].filter(is_signal_key)])
   dropped = @unsent.size - kept.size
   if dropped > 0 {
     @note("dropped {dropped.with_noun("byte", "bytes")} of unsent input")
