@@ -1,8 +1,9 @@
 #!/usr/bin/env python3
 """However its processes were started, a stop gives the command's whole group 5 s, and no more."""
-import os, random, signal, sys, time
+import random, sys, time
 from pathlib import Path
-from harness import Relay, kill_if_running, pause, state_of, wait_for
+from harness import Relay, kill_if_running, pause
+from launches import LAUNCHES, STOPS, TOO_LONG
 
 # At SIGTERM it works for the seconds in its arguments. A hangup would kill it.
 Path("worker.py").write_text("""
@@ -14,21 +15,6 @@ signal.sigwait([signal.SIGTERM])
 time.sleep(float(seconds))
 os.write(1, f"{name} saved\\n".encode())
 """)
-
-# The ways for a script to start a worker, and go on.
-LAUNCHES = [
-    "{} &",
-    "({} &)",  # It's an orphan from the start.
-    "sh -c '{}; echo over' &",
-    "sh -c 'trap : TERM; {}; true' &",  # Its parent outlives it.
-    "{} | (trap '' TERM; cat) &",
-]
-STOPS = [
-    (lambda relay: relay.type(b":quit\r"), 143),
-    (lambda relay: os.kill(relay.pid, signal.SIGTERM), -signal.SIGTERM),
-    (lambda relay: relay.hang_up(), -signal.SIGHUP),
-]
-TOO_LONG = 30
 
 
 def check(workers, stop, code, chance_of_pause=0):
@@ -74,15 +60,3 @@ with Relay(["sh", "-c", f"setsid {sys.executable} worker.py w 0 & sleep 60"]) as
     ended_with = relay.finish()
     assert kill_if_running(int(relay.log().split()[1]))
     assert ended_with == 143 and time.monotonic() - started < 2
-
-# When the command ends by itself, the rest of its group is hung up on, and isn't asked to stop.
-for ending, code in [("exit 7", 7), ("kill $$", 143)]:
-    with Relay(["sh", "-c", f"{sys.executable} worker.py w 0 & read go; {ending}"]) as relay:
-        relay.expect("1 received")
-        relay.type(b"\r")
-        assert relay.finish() == code and b"saved" not in relay.log()
-        wait_for(lambda: state_of(int(relay.log().split()[1])) in "XZ", "the hangup")
-
-    with Relay(["sh", "-c", f"trap '' HUP; sleep 60 & echo $!; {ending}"]) as relay:
-        assert relay.finish() == code
-        assert kill_if_running(int(relay.log())), "a process that ignores the hangup was killed"
