@@ -60,8 +60,9 @@ Input and ending:
 - A typed line of over 4,095 bytes is refused, since the service's terminal would cut it short.
 - Ctrl-C signals the service's foreground job, and drops the lines that the relay hasn't begun to send. A line that it has begun is finished, and isn't counted as dropped. A service that has turned that key off gets the key itself, behind that line and any input that its terminal already holds. Ctrl-Z does nothing.
 - After a signal, the relay ends within about 20 s even if its terminal is never read again.
-- During a stop, a process that outlives the command gets SIGURG every 20 ms, which does nothing by default. That's how the relay learns that the group has gone.
-- If the command ends by itself, a process that outlives it is hung up on, as at any terminal. If it runs on, its later output isn't logged.
+- A process of the group that outlives the command gets SIGURG every 20 ms, which does nothing by default. That's how the relay learns that the group has gone.
+- A process that's hung up on 5 s after the command has ended may run on. Its later output isn't logged.
+- Keys still go to the service's terminal during those 5 s. A stop during them gives the group a new 5 s.
 - A command that SIGTSTP suspends is woken at once, with its group.
 - A failed write to the log is tried again each second. Only a stop gives the log up, and later output is then neither shown nor counted.
 - An existing log is added to, and one that another relay is writing is refused. The log is synced when the relay ends, so a power cut before then may lose its latest part, or leave zeros there.

@@ -38,9 +38,11 @@ The command line is `flood [--log FILE] COMMAND [ARGUMENT...]`. Without `--log`,
 | `::text` | send `:text` to the service |
 | Ctrl-C, `Ctrl-\`, Ctrl-D | interrupt the service, make it quit, or end its input |
 
-The relay ends when the service does, with its exit code, or 128 plus the signal that killed it. Its
-own codes are 2 for a wrong command line, 126 or 127 if the service can't be run or found, and 125 for
-any other failure, such as no terminal or an incomplete log.
+When the command ends by itself, the rest of its process group, such as a `tee` of its output, gets up to
+5 s to end too. What they print is logged and counted, and any that remain are hung up on. The relay then
+ends with the command's exit code, or 128 plus the signal that killed it. Its own codes are 2 for a wrong
+command line, 126 or 127 if the service can't be run or found, and 125 for any other failure, such as no
+terminal or an incomplete log.
 
 ## Searching
 
@@ -192,4 +194,5 @@ simulated faults, whenever the relay ends with the service's own exit code. If a
 it, empties it or removes it, it's tested that later output still goes at its end.
 
 **Stopping** is only tested, with real processes: that the whole group gets its 5 s, even behind a script
-or paused, that none of it is left running, and that each signal above leaves your terminal as it was.
+or paused, that none of it is left running, and that each signal above leaves your terminal as it was. So
+is the wait for a group that outlives its command.

@@ -1,6 +1,6 @@
 // The keeper is a second copy of this program, which leads the session of the service's terminal.
 // Linux hangs up on a terminal's foreground job when that leader exits. If the command led it, a
-// start script that died at SIGTERM would cut short the cleanup of the service behind it.
+// start script that ended would cut short the service behind it, or a filter of its own output.
 //
 // The keeper's child is the launcher, which takes the foreground and then becomes the command. So
 // the command leads a process group of its own, and never runs in the background.
@@ -65,7 +65,7 @@ fn launch(program: Setting, arguments: [Text]) -> system.FsError {
   exec.replace(exec.any_program(program, arguments))
 }
 
-// Runs the command until it ends by itself, or until a signal asks for its group to be stopped.
+// Runs the command until its group ends by itself, or until a signal asks for that to be stopped.
 fn keep(command: [Text], report: net.Conn) -> u8 {
   sockets.receive_signals(stop_signals.all + [:chld], signals => {
     // A process stays in its group until it's reaped, and init may never do that.
@@ -78,14 +78,15 @@ fn keep(command: [Text], report: net.Conn) -> u8 {
 
     Net.close(report)
     group = Group { id: Exec.pid(leader), leader }
-    own_exit = tasks.cancel_when(
-      () => group.wait_for_leader(),
+    (own_exit, was_told_to_stop) = tasks.cancel_when(
+      () => (group.wait_for_end(), tasks.is_canceled()),
       () => {
         while signals.next() is some(:chld) { reap_orphans() }
       },
     )
 
-    (own_exit else group.stop()).code()
+    if own_exit is some(exit) and not was_told_to_stop { return exit.code() }
+    group.stop(own_exit).code()
   })
 }
 
@@ -110,17 +111,30 @@ fn Group.wait_for_leader(self) -> Exit? {
   }
 }
 
+// How long the rest of the group may outlive the command, before the keeper's exit hangs up on it.
+const time_to_finish = 5s
+
+// Returns how the leader ended, or none if the wait is canceled before that.
+fn Group.wait_for_end(self) -> Exit? {
+  exit = try @wait_for_leader()
+  _ = tasks.limit_waits(time_to_finish, () => @wait_until_empty())
+  exit
+}
+
 const time_to_stop = 5s
 
 // SIGKILL takes a moment, and doesn't reach another user's process at all.
 const time_to_die = 1s
 
-// Asks every process to stop, and kills those that haven't in time. Returns how the leader ended.
-fn Group.stop(self) -> Exit {
+// Asks every process to stop, and kills those that haven't in time. Returns how the leader ended,
+// which is `earlier_exit` if it has already.
+fn Group.stop(self, earlier_exit: Exit?) -> Exit {
   @signal(:term)
   @signal(:cont)  // A paused process only sees SIGTERM once it's woken.
-  (timely_exit, is_empty) =
-    tasks.limit_waits(time_to_stop, () => (@wait_for_leader(), @wait_until_empty()))
+  (timely_exit, is_empty) = tasks.limit_waits(
+    time_to_stop,
+    () => (earlier_exit else @wait_for_leader(), @wait_until_empty()),
+  )
 
   if not is_empty { @signal(:kill) }
   exit = timely_exit else @kill_leader()

@@ -73,7 +73,7 @@ def start(workers, ending):
 
 def expect_last_words(relay, workers, expected):
     lines = relay.log().decode().splitlines()
-    assert sorted(lines[2 * len(workers):]) == expected, (lines, workers)
+    assert sorted(line for line in lines if line.endswith(("done", "saved"))) == expected, (lines, workers)
     if relay.terminal is not None:
         assert relay.totals()[0] == len(lines)
     for line in lines[:len(workers)]:
