@@ -122,3 +122,8 @@ with Relay(["sh", "-c", "sleep 30 & echo $!; exit 3"]) as relay:
     relay.type(b":quit\r")
     expect_end(relay, 3, seconds=0)
     assert not kill_if_running(int(relay.log()))
+
+# They don't spend their 5 s waiting for a terminal that's behind. Every line here is shown.
+with Relay(["sh", "-c", "(seq 30000 | tr 0-9 a-j | sed 's/$/=/'; echo FATAL) & exit 1"]) as relay:
+    wait_for(lambda: Path("log").exists() and relay.log().endswith(b"FATAL\n"), "the last words", seconds=10)
+    assert relay.finish() == 1 and relay.totals() == (30_001, 30_001, 0)
