@@ -47,7 +47,7 @@ Lines and the screen:
 - The service gets `TERM=dumb`. Its colors and control characters are kept in the log and left off the screen, where a carriage return is a space.
 - A new template's line is bold, and a followed parcel's is yellow. Typed lines and the relay's notes aren't counted or logged.
 - Up to 8 counters are drawn, in a quarter of the screen, with active and large ones first.
-- If the terminal can't keep up with the lines to be shown, the service waits, unless it's being stopped. None is dropped, unless the terminal closes, fails a write, or stalls for 1 s after a signal.
+- If the terminal can't keep up with the lines to be shown, the service waits, unless it's being stopped or the command has ended. None is dropped, unless the terminal closes, fails a write, or stalls for 1 s after a signal.
 
 Searching:
 - A search's words are split at spaces and tabs. They may overlap in a line, and a repeated one needn't be there twice.

@@ -25,14 +25,15 @@ pub fn own_role() -> Role? {
   Role.all.first_where(role => role.process_name == name)
 }
 
-// Starts a copy in this role. If the command can't be run, the name of the cause is written to
-// `report`. The copies close that once it's running.
-pub fn Role.start(self, command: [Text], report: net.Conn, options: exec.Start) -> exec.Child {
+// Starts a copy in this role. If the command can't be run, the name of the cause is written to the
+// first pipe. The copies close that once it's running. A keeper has a second pipe, on which it says
+// when the command has ended.
+pub fn Role.start(self, command: [Text], pipes: [net.ConnId], options: exec.Start) -> exec.Child {
   match exec.start("/proc/self/exe -- {exec.any_argument(command)}", exec.Start {
     ..options,
     input_permit: exec.any_input(),
     argv0: @process_name,
-    extra_fds: [report.id()],
+    extra_fds: pipes,
   }) {
     :started(child) => child
     :not_runnable => fail system.FsError.invalid
@@ -67,19 +68,20 @@ fn launch(program: Setting, arguments: [Text]) -> system.FsError {
 
 // Runs the command until its group ends by itself, or until a signal asks for that to be stopped.
 fn keep(command: [Text], report: net.Conn) -> u8 {
+  :ok(end_notice) = Exec.inherited("4") else panic("a keeper is started with two pipes")
   sockets.receive_signals(stop_signals.all + [:chld], signals => {
     // A process stays in its group until it's reaped, and init may never do that.
     if Exec.adopt_orphans() is :failed(cause) { return report_failure(report, cause) }
 
     options = exec.Start { input: :inherit, output: :inherit, error: :inherit, group: :new_group }
-    leader = Role.launcher.start(command, report, options) catch cause {
+    leader = Role.launcher.start(command, [report.id()], options) catch cause {
       return report_failure(report, cause)
     }
 
     Net.close(report)
     group = Group { id: Exec.pid(leader), leader }
     (own_exit, was_told_to_stop) = tasks.cancel_when(
-      () => (group.wait_for_end(), tasks.is_canceled()),
+      () => (group.wait_for_end(end_notice), tasks.is_canceled()),
       () => {
         while signals.next() is some(:chld) { reap_orphans() }
       },
@@ -115,8 +117,9 @@ fn Group.wait_for_leader(self) -> Exit? {
 const time_to_finish = 5s
 
 // Returns how the leader ended, or none if the wait is canceled before that.
-fn Group.wait_for_end(self) -> Exit? {
+fn Group.wait_for_end(self, end_notice: net.Conn) -> Exit? {
   exit = try @wait_for_leader()
+  end_notice.add("ended") catch _ {}  // The relay has gone.
   _ = tasks.limit_waits(time_to_finish, () => @wait_until_empty())
   exit
 }

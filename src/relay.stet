@@ -41,8 +41,9 @@ const needs_drawing = tasks.Notify.new()
 const search_changed = tasks.Notify.new()
 const progressed = tasks.Notify.new()
 
-// The relay goes through these in order.
-type Stage = running | exited | drained
+// The relay goes through these in order, though it may skip one. It's finishing when the command
+// has ended, and the rest of its group may not have.
+type Stage = running | finishing | exited | drained
 
 type State {
   session: Session,
@@ -107,6 +108,7 @@ fn run_tasks(service: Service, edit transcript: Transcript, screen: terminal.Scr
       () => read_keys(service),
       () => send_input(service),
       () => track_size(service, screen),
+      () => if service.wait_for_command() { Relay.reach(:finishing) },
       run_searches,
     ),
   )
@@ -166,7 +168,7 @@ fn next_output(service: Service) -> (List<u8>, Bool) {
     any Service.read returned output { output == result.0 }
   }
 
-  _ = progressed.wait_until(() => Relay.has_room() or Relay.has_reached(:exited))
+  _ = progressed.wait_until(() => Relay.has_room())
   if Relay.has_reached(:exited) { return (service.read_leftovers(), true) }
   (service.read(exit_check_time), false)
 }
@@ -375,8 +377,11 @@ fn State.close(edit self, now: MonotonicTime) -> Text {
   @session.close(now)
 }
 
-// A service that's being stopped has only a few seconds, so it mustn't spend them waiting.
-fn State.has_room(self) -> Bool { @session.has_room() or @session.is_quitting }
+// A service that's being stopped or is finishing has only a few seconds, so it mustn't spend them
+// waiting.
+fn State.has_room(self) -> Bool {
+  @session.has_room() or @session.is_quitting or @has_reached(:finishing)
+}
 
 fn State.is_stale(self) -> Bool { @has_changed }
 fn State.has_reached(self, stage: Stage) -> Bool { Int(@stage) >= Int(stage) }

@@ -8,7 +8,7 @@ import unix { ProcessControl }
 import ./keeper { Role }
 
 // The child is the keeper, which ends with the command's exit code.
-pub type Service { child: exec.Child, terminal: net.ConnId }
+pub type Service { child: exec.Child, terminal: net.ConnId, end_notice: net.Conn }
 
 pub type StartError = not_runnable | failed(system.FsError) | no_keeper(system.FsError)
 
@@ -33,31 +33,40 @@ pub fn Service.start(program: Setting, arguments: [Text], size: (Int, Int)) -> S
     settings: [exec.EnvVar { name: "TERM", value: "dumb" }],  // It can't move the cursor.
   }
 
-  child = start_keeper([copy Str(program)] + arguments, options)
+  (child, end_notice) = start_keeper([copy Str(program)] + arguments, options)
   terminal = Exec.stream(child, :input) else panic("the input is a terminal")
-  Service { child, terminal }
+  Service { child, terminal, end_notice }
 }
 
 // This is as long as `exec.start` waits.
 const time_to_start = 30s
 
-// Returns once the command is running.
-fn start_keeper(command: [Text], options: exec.Start) -> exec.Child {
-  (report, write_end) = match Exec.pipe() {
-    :ok(reading, writing) => (reading, writing)
-    :failed(cause) => fail StartError.no_keeper(cause)
-  }
-
-  child = Role.keeper.start(command, write_end, options) catch cause {
+// Returns once the command is running, with the pipe on which the keeper says that it has ended.
+fn start_keeper(command: [Text], options: exec.Start) -> (exec.Child, net.Conn) {
+  (report, report_writer) = new_pipe()
+  (end_notice, notice_writer) = new_pipe()
+  child = Role.keeper.start(
+    command,
+    [report_writer.id(), notice_writer.id()],
+    options,
+  ) catch cause {
     fail StartError.no_keeper(cause)
   }
 
-  Net.close(write_end)
+  Net.close(report_writer)
+  Net.close(notice_writer)
 
   // A signal mustn't end this wait, or a command that has just started would be killed outright.
-  name = tasks.uncanceled(time_to_start, () => report.next()) else return child
+  name = tasks.uncanceled(time_to_start, () => report.next()) else return (child, end_notice)
   cause = system.FsError.from_name(name.utf8_lossy()) else panic("a report is a cause's name")
   fail if cause is :invalid { StartError.not_runnable } else { StartError.failed(cause) }
+}
+
+fn new_pipe() -> (net.Conn, net.Conn) {
+  match Exec.pipe() {
+    :ok(reading, writing) => (reading, writing)
+    :failed(cause) => fail StartError.no_keeper(cause)
+  }
 }
 
 // A pseudo-terminal gives no more than this at a time.
@@ -113,6 +122,12 @@ fn signal_for(key: u8, modes: exec.TerminalModes) -> unix.SignalKind? {
 pub fn Service.resize(self, size: (Int, Int)) {
   // It fails only if the service is gone.
   _ = Exec.resize(@terminal, rows: size.1, columns: size.0)
+}
+
+// Returns true once the command has ended by itself, while the rest of its group may still be
+// running. Returns false if the keeper ends without saying so, or the wait is canceled.
+pub fn Service.wait_for_command(self) -> Bool {
+  (@end_notice.next() catch _ { return false }) is not none
 }
 
 // Returns none if the wait is canceled.
