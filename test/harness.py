@@ -87,6 +87,10 @@ class Relay:
             assert time.monotonic() < deadline, f"timed out waiting for {what}: {self.text()[-500:]}"
             self.read()
 
+    def pass_time(self, seconds):
+        ends = time.monotonic() + seconds
+        self.read_until(lambda: time.monotonic() > ends, "a pause")
+
     def expect(self, text):
         self.read_until(lambda: text in self.text(), text)
 
