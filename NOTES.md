@@ -20,6 +20,7 @@
 12. A muted line is still in the log, and a search still finds it.
 13. Muting and unmuting change nothing about the lines that came before, and send the service nothing.
 14. The service gets each line that I send whole or not at all, and never joined to another.
+15. What I type is neither logged nor counted, unless the service prints it.
 
 ## Other rules
 
@@ -45,7 +46,7 @@ Lines and the screen:
 - A line ends at a line feed, or at the end of the output. Until then it isn't counted, and its end is drawn below the printed lines, in up to a third of the screen.
 - A line of over 64 KiB is never folded. It's shown in parts, and counts once.
 - The service gets `TERM=dumb`. Its colors and control characters are kept in the log and left off the screen, where a carriage return is a space.
-- A new template's line is bold, and a followed parcel's is yellow. Typed lines and the relay's notes aren't counted or logged.
+- A new template's line is bold, and a followed parcel's is yellow. The relay's notes aren't counted or logged.
 - Up to 8 counters are drawn, in a quarter of the screen, with active and large ones first.
 - If the terminal can't keep up with the lines to be shown, the service waits, unless it's being stopped or the command has ended. None is dropped, unless the terminal closes, fails a write, or stalls for 1 s after a signal.
 
@@ -58,6 +59,7 @@ Searching:
 
 Input and ending:
 - A typed line of over 4,095 bytes is refused, since the service's terminal would cut it short.
+- If the service has turned its terminal's echo on, the relay turns it off before it sends anything, and leaves it off. Once over 4,095 bytes have been sent, it also does so every 100 ms. An `stty echo` that runs at just that instant may report a failure.
 - Ctrl-C signals the service's foreground job, and drops the lines that the relay hasn't begun to send. A line that it has begun is finished, and isn't counted as dropped. A service that has turned that key off gets the key itself, behind that line and any input that its terminal already holds. Ctrl-Z does nothing.
 - After a signal, the relay ends within about 20 s even if its terminal is never read again.
 - A process of the group that outlives the command gets SIGURG every 20 ms, which does nothing by default. That's how the relay learns that the group has gone.

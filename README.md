@@ -77,7 +77,10 @@ again resumes it. Both commands ignore ASCII case.
 ## Limits
 
 - A full disk holds the service, under a red warning, until there's room or you stop it.
-- A password is shown as it's typed. What you type isn't logged.
+- A password is shown as it's typed. What you type isn't logged, unless the service prints it, as a line
+  editor or `ssh` may. But the terminal's echo can't be locked off. A line is still logged and counted if
+  the service turns echo on at the instant that it's sent. So is unread input beyond the first 4 KB, if the
+  service turns echo on and starts to read within 0.1 s.
 - Ctrl-C doesn't take back the lines that the service's terminal already holds, which can be 20 KB. If
   over 4 KB are waiting and the service throws its input away, as by `tcflush`, it may get a line's end.
 - A reply that takes over 1 s, or has the flood's shape, can be folded. Read it with `:open`, or in the log.
@@ -186,8 +189,8 @@ only gets it once it has read the input before it.
 
 **Typing.** It's proved that the service's output never changes what you've typed, and that once the
 service has part of a line, the rest of it is next to be sent, even after Ctrl-C. It's only tested that
-the other lines arrive whole or are counted as dropped, and that the input line stays put. So are the
-other commands, and how the counters and totals are drawn.
+the other lines arrive whole or are counted as dropped, that typing stays out of the log, and that the
+input line stays put. So are the other commands, and how the counters and totals are drawn.
 
 **The log** is only tested to be complete after Ctrl-C, a signal, a hangup or a full disk, and under
 simulated faults, whenever the relay ends with the service's own exit code. If another program adds to

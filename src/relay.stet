@@ -25,6 +25,11 @@ const exit_check_time = 100ms
 // How soon input is offered again to a service that had no room for it.
 const resend_time = 20ms
 
+// A terminal gets to this much input at once. It holds any more until the service has read some,
+// and only then echoes it. So once that much has been sent, echo is also checked between writes.
+const terminal_input_size = 4095
+const echo_check_time = 100ms
+
 // How long a stalled terminal can hold up a relay that a signal has told to end.
 const abandoned_write_time = 1s
 
@@ -237,9 +242,18 @@ fn read_keys(service: Service) {
 }
 
 fn send_input(service: Service) {
-  while needs_sending.wait_until(() => not Relay.unsent().is_empty()) {
-    Relay.mark_sent(service.write(Relay.unsent()))
-    if not Relay.unsent().is_empty() and tasks.sleep(resend_time) is not :woke { return }
+  var total = 0
+  while not tasks.is_canceled() {
+    wait = if total > terminal_input_size { echo_check_time } else { forever }
+    if not needs_sending.wait_until(wait, () => not Relay.unsent().is_empty()) {
+      service.turn_off_echo()
+      continue
+    }
+
+    size = service.write(Relay.unsent())
+    Relay.mark_sent(size)
+    total += size
+    if not Relay.unsent().is_empty() { _ = tasks.sleep(resend_time) }
   }
 }
 
