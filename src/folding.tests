@@ -1,3 +1,4 @@
+import random
 import ./plain_folder { PlainFolder }
 
 const start = MonotonicTime.distant_past()
@@ -65,6 +66,50 @@ test "seven such messages at once are all shown, and so are two more 12 s later"
   }
 
   expect folder.shown == 9 + 9
+}
+
+test "a new message is shown when the flood's words have a digit and many outlines" {
+  chinese = "北京 上海 广州 深圳 天津 重庆 成都 武汉 南京 杭州"
+  english = "Leeds York Hull Bath Derby Luton Ely Wells Truro Ripon"
+  (shape, places, alarm) = each(
+    ("包裹PKx已在C扫描", chinese, "错误：传送带3起火"),
+    ("[tracker] 包裹PKx已在C扫描", chinese, "[tracker] 错误：传送带3起火"),
+    ("scanned(PKx@C)", english, "FIRE(belt3)"),
+  )
+  cities = places.words().list()
+  var folder = Folder.new()
+  for n in 0..1000 {
+    _ = folder.feed(shape.replace("x", "{100_000 + n}").replace("C", cities[n % 10]))
+  }
+
+  expect folder.feed(alarm) is not none
+  expect (folder.received, folder.shown, folder.folded()) == (1001, 10, 991)
+}
+
+fn random_text(edit rng: random.Rng, alphabet: Str, size: Size) -> Text {
+  List.filled_by(size, _ => "{Char(alphabet[rng.below(alphabet.size)])}").join("")
+}
+
+const hex_digits = "0123456789abcdef"
+const letters_and_digits = "0123456789abcdefghijklmnopqrstuvwxyz"
+
+test "a flood of hashes is folded after nine lines" {
+  var folder = Folder.new(), rng = random.new(each(0..10))
+  for _ in 0..1000 {
+    _ = folder.feed("stored {random_text(edit rng, hex_digits, 32)}")
+  }
+
+  expect (folder.received, folder.shown, folder.folded()) == (1000, 9, 991)
+}
+
+test "a flood of random ids is folded, however slowly it comes" {
+  var folder = Folder.new(), rng = random.new(each(0..30))
+  gap = each(0s, 200ms, 1s, 3s, 9s)
+  for n in 0..100 {
+    _ = folder.feed("stored {random_text(edit rng, letters_and_digits, 16)}", after: gap * n)
+  }
+
+  expect folder.counters.size == 1 and folder.shown <= 25
 }
 
 type Id = serial | parcel | clock | hash | uuid
