@@ -93,6 +93,39 @@ fn random_text(edit rng: random.Rng, alphabet: Str, size: Size) -> Text {
 const hex_digits = "0123456789abcdef"
 const letters_and_digits = "0123456789abcdefghijklmnopqrstuvwxyz"
 
+// What a word has before its first digit. Some differ only in letters that a hash could have.
+table Start | text: Str {
+  nothing   | ""
+  parcel    | "PK"
+  error     | "E"
+  added     | "added(PK"
+  dead      | "dead(PK"
+  scanned   | "scanned(PK"
+  fire      | "FIRE(belt"
+  disk      | "/dev/sda"
+  chinese   | "包裹PK"
+  alarm     | "错误：传送带"
+}
+
+test "a word with an unusual start is shown, however freely the rest varies" (
+  usual: (Start, Start),
+  incidents: List<List<Start>>,
+  tail_size: u8,
+  tenths: u8,
+) {
+  var folder = Folder.new(), rng = random.new(1), now = 0s
+  for odd in incidents.first_items(4) {
+    others = odd.first_items(6).filter(each => each != usual.0 and each != usual.1)
+    flood = List.filled_by(60, n => if n % 2 == 0 { usual.0 } else { usual.1 })
+    for at, word_start in flood + Set.of(others).keys() {
+      tail = random_text(edit rng, letters_and_digits, Int(tail_size) % 12 + 4)
+      is_shown = folder.feed("{word_start.text}{rng.below(99_999)}@{tail}", after: now) is not none
+      if at >= 30 { expect is_shown == (at >= 60) }
+      if at < 60 { now += 200ms + 100ms * (Int(tenths) % 9) }
+    }
+  }
+}
+
 test "a flood of hashes is folded after nine lines" {
   var folder = Folder.new(), rng = random.new(each(0..10))
   for _ in 0..1000 {
