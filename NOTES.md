@@ -32,7 +32,9 @@ Folding:
 - A place lists up to 8 numbers (words with a digit) and 16 other words. It has no room for a time of day beside another number. Any value of that kind is common while the place varies freely, which is for 10 s after a value finds no room.
 - A full list forgets the values that haven't been seen for 10 s. But it forgets a number only if an earlier one, or a word without a digit, is still common there. A value's sightings count from when it's listed.
 - A number's outline has to be common too, by the rules for numbers. That's the word without 0-9, a-f and A-F, so `lost(PK7)` stands out among `scanned(PK6)`.
-- So where a place varies freely, even the first `E500` is folded among numbers like `1042`, as is `17,5,500` among `17,4,200`, which is one word. So is a 500 in a flood of 200s, if 8 other numbers held that place first.
+- A number's start has to be common too. That's all before its first digit, which may be nothing, or before 8 hexadecimal digits in a row if those begin sooner. So `FIRE(belt3)` stands out among `scanned(PK6@York)`, and `E500` among `1042`.
+- A place lists up to 8 starts, and a full list forgets any that haven't been seen for 10 s. Starts vary freely for 10 s after one finds no room. They also do while 8 of the place's last 32 numbers had a new start, which is one that wasn't listed or hadn't been seen for 10 s.
+- Where numbers vary freely, even the first `17,5,500` is folded among `17,4,200`, which is one word. So is a 500 in a flood of 200s, if 8 other numbers held that place first.
 - For 1 s after a line or Ctrl-C is sent, nothing new becomes common. So a reply is only sure to be shown whole if it all comes within that second, has no muted word, and isn't like lines that are being folded already. One with the flood's own shape is folded, and a later one is learned like any output: 30 numbered rows show as 9.
 - A line names a parcel if it has that text anywhere outside an escape sequence, ignoring ASCII case. Several can be followed at once.
 - A counter keeps its number and is never dropped. Of the templates with no counter, the stalest are forgotten beyond 1,000, or 100,000 words.

@@ -86,6 +86,10 @@ again resumes it. Both commands ignore ASCII case.
 - A reply that takes over 1 s, or has the flood's shape, can be folded. Read it with `:open`, or in the log.
 - There's no list of words that are always shown. An odd value can be folded where values vary freely,
   such as `at UNKNOWN` among 17 depots. `:follow UNKNOWN` shows it.
+- Where the rest of a word with a digit varies freely, only its start, before that digit, makes it stand
+  out. So `scanned(PK7@FIRE)` is folded among ten cities, as is `3号传送带起火` among lines that begin with a
+  number. Where the starts vary freely too, as in `RX123456789GB`, even a first `E500_TIMEOUT` is folded.
+  `E12345678` passes for a hash.
 - A muted word also hides other messages that have it and fit a known template, such as `printer 3 is low
   on ink` after `printer 1 is low on paper`. Each muted word is looked for in each line, so 100 of them
   made folding three or four times slower.

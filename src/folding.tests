@@ -410,6 +410,11 @@ table Message | start: Str {
 
 type Parcel = Int where 100 <= it < 112
 
+// A few have another start, with the same outline.
+fn parcel_name(parcel: Int) -> Text {
+  if parcel % 5 == 4 { "PKE{parcel}" } else { "PK{parcel}" }
+}
+
 // These overlap each other, the messages and the parcels.
 table MutedWord | text: Str {
   van           | "van"
@@ -445,7 +450,7 @@ fn check_session(steps: [Step]) {
   for step in steps {
     match step {
       :print(_, _, _) | :flood(_) => for (message, parcel) in step.lines() {
-        line = "{message.start} PK{parcel}"
+        line = "{message.start} {parcel_name(parcel)}"
         is_shown = folder.feed(line, after: now) is not none
         is_first = not model.has_muted_word(line) and seen.add(message)
         if is_first or followed.has(parcel) { expect is_shown }
@@ -457,10 +462,11 @@ fn check_session(steps: [Step]) {
         shown += Int(is_shown)
       }
       :follow(parcel) => {
-        folder.follow("PK{parcel}")
+        folder.follow(parcel_name(parcel))
         _ = followed.add(parcel)
       }
-      :unfollow(parcel) => expect folder.unfollow("PK{parcel}") == followed.swap_remove(parcel)
+      :unfollow(parcel) =>
+        expect folder.unfollow(parcel_name(parcel)) == followed.swap_remove(parcel)
       :mute(word) => {
         folder.mute(word.text, start + now)
         model.mute(word.text)

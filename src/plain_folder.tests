@@ -1,7 +1,7 @@
 // A slow model of the rules on folding and muting in NOTES.md. It keeps every line that it has
 // learned, and shares no code with the real thing. Words have to be separated by spaces. It leaves
-// out times of day, outlines, places that hold 17 plain words, and forgetting templates, which have
-// tests of their own.
+// out times of day, outlines, hashes, places that hold 9 starts or 17 plain words, and forgetting
+// templates, which have tests of their own.
 
 pub type PlainFolder {
   counters: List<Group> = [],
@@ -83,7 +83,7 @@ fn Group.is_routine(self, sighting: Sighting) -> Bool {
   for at, word in sighting.words {
     history = @learned.map(seen => (seen.words[at], seen.time))
     is_usual = if has_digit(word) {
-      is_usual_number(word, history, now)
+      is_usual_number(word, history, now) and has_usual_start(word, history, now)
     } else {
       is_common(history.filter(seen => seen.0 == word).map(seen => seen.1), now)
     }
@@ -124,6 +124,20 @@ fn is_usual_number(number: Str, history: [(Text, Duration)], now: Duration) -> B
   }
 
   listed.get(number) is some(times) and is_common(times, now)
+}
+
+fn has_usual_start(number: Str, history: [(Text, Duration)], now: Duration) -> Bool {
+  starts = history.filter(seen => has_digit(seen.0)).map(seen => (start_of(seen.0), seen.1))
+  were_new = List.filled_by(
+    starts.size,
+    at => not starts[..at].any(seen => seen.0 == starts[at].0 and starts[at].1 - seen.1 <= 10s),
+  )
+  were_new.last_items(32).count(was_new => was_new) >= 8
+    or is_common(starts.filter(seen => seen.0 == start_of(number)).map(seen => seen.1), now)
+}
+
+fn start_of(word: Str) -> Text {
+  word[..word.bytes.find_where(byte => byte.is_digit()) else 0]
 }
 
 fn is_common(times: [Duration], now: Duration) -> Bool {

@@ -12,6 +12,10 @@ pub const quiet_time = 10s
 const max_usual_numbers = 8
 const max_usual_words = 16
 
+// Starts also vary freely while this many of a place's last 32 were new. Random ids may come too
+// slowly to keep a list full.
+const new_starts_to_vary = 8
+
 // A place with more common values than this is written as *.
 const max_listed_values = 3
 
@@ -29,6 +33,7 @@ type Slot {
   has_varied: Bool = false,
   numbers: Values = Values {},
   outlines: Values = Values {},  // Those of the numbers, which may have a message joined to them.
+  starts: Starts = Starts {},
   plain_words: Values = Values {},
 }
   claim @has_varied or (@numbers.has_only(@first) and @plain_words.has_only(@first))
@@ -36,6 +41,12 @@ type Slot {
 type Values {
   listed: List<Value> = [],
   last_overflow: MonotonicTime? = none,  // When a value last found no room in the list.
+}
+
+// The starts of a place's numbers. They can tell messages apart even if the outlines vary freely.
+type Starts {
+  values: Values = Values {},
+  were_new: u32 = 0,  // A bit for each of the latest, set if it was unlisted or had gone quiet.
 }
 
 type Value { text: Text, streak: Streak, was_common: Bool = false }
@@ -180,7 +191,9 @@ fn Slot.pattern(self) -> Text {
 
 fn Slot.is_common(self, word: Word, now: MonotonicTime) -> Bool {
   if word.kind is :number {
-    @numbers.is_common(word.text, now) and @outlines.is_common(word.outline(), now)
+    @numbers.is_common(word.text, now)
+      and @outlines.is_common(word.outline(), now)
+      and @starts.is_common(word.start(), now)
   } else {
     @plain_words.is_common(word.text, now)
   }
@@ -194,10 +207,22 @@ fn Slot.learn(edit self, word: Word, now: MonotonicTime) {
     @numbers.learn(word.text, now, if word.is_time() { 1 } else { max_usual_numbers })
     @outlines.forget_outlasted_if_full(@plain_words, now)
     @outlines.learn(word.outline(), now, max_usual_numbers)
+    @starts.learn(word.start(), now)
   } else {
-    @plain_words.forget_quiet_if_full(now)
+    @plain_words.forget_quiet_if_full(now, max_usual_words)
     @plain_words.learn(word.text, now, max_usual_words)
   }
+}
+
+fn Starts.is_common(self, start: Str, now: MonotonicTime) -> Bool {
+  @were_new.count_ones() >= new_starts_to_vary or @values.is_common(start, now)
+}
+
+fn Starts.learn(edit self, start: Str, now: MonotonicTime) {
+  is_new = not @values.listed.any(value => value.text == start and not value.streak.is_quiet(now))
+  @were_new = (@were_new <<% 1) | u32(Int(is_new))
+  @values.forget_quiet_if_full(now, max_usual_numbers)
+  @values.learn(start, now, max_usual_numbers)
 }
 
 fn Values.is_common(self, text: Str, now: MonotonicTime) -> Bool {
@@ -220,8 +245,8 @@ fn Values.learn(edit self, text: Str, now: MonotonicTime, max_values: Size) {
   }
 }
 
-fn Values.forget_quiet_if_full(edit self, now: MonotonicTime) {
-  if @listed.size == max_usual_words { @listed.retain(value => not value.streak.is_quiet(now)) }
+fn Values.forget_quiet_if_full(edit self, now: MonotonicTime, max_values: Size) {
+  if @listed.size == max_values { @listed.retain(value => not value.streak.is_quiet(now)) }
 }
 
 // A quiet number is forgotten only if an earlier one or a plain word is still common, as 200 or

@@ -108,3 +108,32 @@ test "rare outlines never become routine, however many there are in a day" {
 
   expect template.knows("scanned(PK7)", after: 24h)
 }
+
+// The numbers and their outlines vary freely.
+fn with_start(word_start: Str, n: Int) -> Text { "{word_start}{n}@{name(n % 10)}" }
+
+test "any start is common after 9 different ones, and no sooner" {
+  starts = each(1..=12)
+  template = learned(List.filled_by(100, n => with_start(name(n % starts), n)))
+  expect template.knows(with_start("x", 7))
+  expect template.knows(with_start("lost", 7)) == (starts > 8)
+}
+
+test "any start is common while 8 of the last 32 were new" {
+  var template = learned(List.filled_by(40, n => with_start("PK", n)))
+  (odd, usual_since) = (each(7, 8), each(10, 11))
+  for second in 1..=3 * odd - 2 + usual_since {
+    word_start = if second % 3 == 1 and second < 3 * odd { name(second) } else { "PK" }
+    template.teach(with_start(word_start, second + 40), start + 1s * second)
+  }
+
+  is_common = template.knows(with_start("lost", 7), after: 1s * (3 * odd - 2 + usual_since))
+  expect is_common == (odd == 8 and usual_since == 10)
+}
+
+test "starts that came before a flood don't hide a new one in it" {
+  var template = learned(List.filled_by(20, n => with_start(name(n), n)))
+  for n in 20..120 { template.teach(with_start("PK", n), start + 250ms * n) }
+  expect template.knows(with_start("PK", 7), after: 30s)
+  expect not template.knows(with_start("lost", 7), after: 30s)
+}

@@ -39,6 +39,24 @@ pub fn Word.outline(self) -> Text {
   outline
 }
 
+// What comes before the first digit, such as `lost(PK`. It ends sooner where a hash begins, so that
+// all hashes have one start.
+pub fn Word.start(self) -> Str {
+  end = @text.find_in(digits) else @text.size
+  for at in 0..end {
+    if is_hash_at(@text, at) { return @text[..at] }
+  }
+
+  @text[..end]
+}
+
+const min_hash_size = 8
+
+fn is_hash_at(text: Str, at: Size) -> Bool {
+  text.size - at >= min_hash_size
+    and text.bytes[at..at + min_hash_size].all(byte => byte.to_digit(16) is not none)
+}
+
 const blanks = ascii_set(" \t")
 const digits = ascii_set("0123456789")
 
@@ -74,6 +92,10 @@ expect split("  12:30:05 scan\tdepot=York ").map(word => (word.text, word.kind))
 
 expect split(`{"at":"York","kg":2}`).map(word => word.text) == [`{"at":`, `"York",`, `"kg":`, "2}"]
 expect split("PK1,York|1,200;ok").map(word => word.text) == ["PK1,", "York|", "1,200;", "ok"]
+
+expect split("17 E500 dead(PK7) 包裹PK7已 id-ab12cd34 id-ab12cd3 abcdefab-12")
+    .map(word => word.start())
+  == ["", "E", "dead(PK", "包裹PK", "id-", "id-ab", ""]
 
 test "the words hold everything but the spaces" (line: Text) {
   expect split(line).map(word => word.text).join("") == line.replace(" ", "").replace("\t", "")
