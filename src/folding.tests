@@ -248,6 +248,20 @@ test "a steady value's rare rivals are all shown, however many incidents there h
   }
 }
 
+test "a label still has an outage's code once that has been forgotten" {
+  var folder = Folder.new()
+  lines = List.filled(1000, (200, 0s))
+    + List.filled(1000, (500, 0s))
+    + List.filled_by(12, n => (200, 1s * (n + 1)))
+    + List.filled_by(7, n => ([301, 302, 400, 401, 403, 404, 200][n], 12s))
+  for n, (status, time) in lines {
+    _ = folder.feed("scan PK{100_001 + n} status={status}", after: time)
+  }
+
+  expect (folder.received, folder.shown, folder.folded()) == (2019, 18, 2001)
+  expect folder.counts() == [(`scan * status={200|500}`, 2001)]
+}
+
 test "a number that moves on slowly comes to vary freely, even if the last one lingers" {
   var folder = Folder.new(), now = 0s
   for batch in 1..20 {
