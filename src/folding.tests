@@ -262,6 +262,43 @@ test "a label still has an outage's code once that has been forgotten" {
   expect folder.counts() == [(`scan * status={200|500}`, 2001)]
 }
 
+// A run of one status, a while of the first one, and then some that have never been seen.
+type Spell { status: u8, lines: u8, calm_seconds: u8, odd_ones: u8 }
+
+// Reads the label as a person would, where spaces separate the places.
+fn is_true_of(label: Str, line: Str) -> Bool {
+  (places, values) = (label.words().list(), line.words().list())
+  places.size == values.size
+    and (every at in 0..places.size {
+      places[at] == "*" or places[at].trim_chars(braces).split('|').has(values[at])
+    })
+}
+
+const braces = ascii_set(`{}`)
+
+test "a counter's label is true of every line that it has folded" (spells: List<Spell>) {
+  statuses =
+    each(["200", "500", "503", "429"], ["ok", "LOST", "LATE", "HELD"], ["200", "500", "ok", "LOST"])
+  var folder = Folder.new(), folded = Set<Text>(), now = 0s, code = 600
+  for spell in spells.first_items(6) {
+    var lines = List.filled(spell.lines % 8, (statuses[spell.status % 4] + "", 0s))
+      + List.filled(spell.calm_seconds % 8 + 8, (statuses[0] + "", 1s))
+    for _ in 0..spell.odd_ones % 16 {
+      code += 1
+      lines.push((if statuses[0] == "ok" { word_for(code) } else { "{code}" }, 0s))
+    }
+
+    for (status, gap) in lines {
+      now += gap
+      if folder.feed("scan status {status}", after: now) is none {
+        _ = folded.add("scan status {status}")
+      }
+
+      for line in folded { expect is_true_of(folder.counters[0].label(), line) }
+    }
+  }
+}
+
 test "a number that moves on slowly comes to vary freely, even if the last one lingers" {
   var folder = Folder.new(), now = 0s
   for batch in 1..20 {
