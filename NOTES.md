@@ -21,6 +21,7 @@
 13. Muting and unmuting change nothing about the lines that came before, and send the service nothing.
 14. The service gets each line that I send whole or not at all, and never joined to another.
 15. What I type is neither logged nor counted, unless the service prints it.
+16. A counter's label is true of every line that it has folded.
 
 ## Other rules
 
@@ -37,6 +38,7 @@ Folding:
 - Where numbers vary freely, even the first `17,5,500` is folded among `17,4,200`, which is one word. So is a 500 in a flood of 200s, if 8 other numbers held that place first.
 - For 1 s after a line or Ctrl-C is sent, nothing new becomes common. So a reply is only sure to be shown whole if it all comes within that second, has no muted word, and isn't like lines that are being folded already. One with the flood's own shape is folded, and a later one is learned like any output: 30 numbered rows show as 9.
 - A line names a parcel if it has that text anywhere outside an escape sequence, ignoring ASCII case. Several can be followed at once.
+- A place in a label gives the listed values that have been common, and any others that the counter has folded there. It's `*` if that's over 3, or if its numbers or other words have ever varied freely.
 - A counter keeps its number and is never dropped. Of the templates with no counter, the stalest are forgotten beyond 1,000, or 100,000 words.
 
 Muting:

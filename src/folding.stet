@@ -310,13 +310,16 @@ fn Folder.classify(edit self, line: [Word], now: MonotonicTime) -> Verdict {
       and edit @counters[at].source is :template(template) {
     is_routine = template.is_routine(line, now)
     if is_routine or not is_reply { template.learn(line, now) }
-    return if is_routine { :fold(at) } else { :show(:rare) }
+    if not is_routine { return :show(:rare) }
+    template.note_folded(line)
+    return :fold(at)
   }
 
   if closest(@candidates.size, at => @candidates[at].agreement(line)) is some(at) {
     is_routine = @candidates[at].is_routine(line, now)
     if is_routine or not is_reply { @candidates[at].learn(line, now) }
     if not is_routine { return :show(:rare) }
+    @candidates[at].note_folded(line)
     @counters.push(Counter { source: :template(@candidates.remove(at)) })
     return :fold(@counters.size - 1)
   }

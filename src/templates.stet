@@ -35,6 +35,11 @@ type Slot {
   outlines: Values = Values {},  // Those of the numbers, which may have a message joined to them.
   starts: Starts = Starts {},
   plain_words: Values = Values {},
+
+  // What the counter's lines have had here. Unlike the lists above, it's never forgotten, but it
+  // stops growing once there's too much to list.
+  has_folded_first: Bool = false,
+  others_folded: List<Text> = [],
 }
   claim @has_varied or (@numbers.has_only(@first) and @plain_words.has_only(@first))
 
@@ -162,6 +167,13 @@ pub fn Template.learn(edit self, line: [Word], now: MonotonicTime) {
   for at, word in line { @slots[at].learn(word, now) }
 }
 
+// Has the pattern cover this line from now on.
+pub fn Template.note_folded(edit self, line: [Word]) {
+  require line.size == @slots.size
+
+  for at, word in line { @slots[at].note_folded(word.text) }
+}
+
 // Notes that the template is still in use, and learns nothing.
 pub fn Template.keep_fresh(edit self, now: MonotonicTime) { @last_seen = now }
 
@@ -179,14 +191,30 @@ pub fn Template.pattern(self) -> Text {
   pattern
 }
 
-// Rare values are left out, since their lines were shown and aren't in the counter.
 fn Slot.pattern(self) -> Text {
-  if not @has_varied { return @first }
-  if @numbers.last_overflow is not none or @plain_words.last_overflow is not none { return "*" }
-  values = @numbers.listed + @plain_words.listed
-  listed = values.filter(value => value.was_common).map(value => value.text)
-  if listed.is_empty() or listed.size > max_listed_values { return "*" }
+  listed = @listed_values() else return "*"
   if listed is [only] { only } else { "\{{listed.join("|")}}" }
+}
+
+// Returns none for a place that's written as *. Rare values are left out, since their lines were
+// shown and aren't in the counter.
+fn Slot.listed_values(self) -> List<Text>? {
+  if not @has_varied { return [@first] }
+  if @numbers.last_overflow is not none or @plain_words.last_overflow is not none { return none }
+  values = @numbers.listed + @plain_words.listed
+  var listed = values.filter(value => value.was_common).map(value => value.text)
+  if listed.is_empty() or @others_folded.size > max_listed_values { return none }
+  if @has_folded_first { listed.push_unique(@first) }
+  for text in @others_folded { listed.push_unique(text) }
+  if listed.size > max_listed_values { none } else { listed }
+}
+
+fn Slot.note_folded(edit self, text: Str) {
+  if text == @first {
+    @has_folded_first = true
+  } else if @others_folded.size <= max_listed_values and not @others_folded.has(text) {
+    @others_folded.push(text)
+  }
 }
 
 fn Slot.is_common(self, word: Word, now: MonotonicTime) -> Bool {
