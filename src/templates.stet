@@ -32,8 +32,7 @@ type Slot {
   follows_space: Bool,
   has_varied: Bool = false,
   numbers: Values = Values {},
-  outlines: Values = Values {},  // Those of the numbers, which may have a message joined to them.
-  starts: Starts = Starts {},
+  shapes: Box<Shapes>? = none,  // It's made for the first number. Most places never have one.
   plain_words: Values = Values {},
 
   // What the counter's lines have had here. Unlike the lists above, it's never forgotten, but it
@@ -48,10 +47,12 @@ type Values {
   last_overflow: MonotonicTime? = none,  // When a value last found no room in the list.
 }
 
-// The starts of a place's numbers. They can tell messages apart even if the outlines vary freely.
-type Starts {
-  values: Values = Values {},
-  were_new: u32 = 0,  // A bit for each of the latest, set if it was unlisted or had gone quiet.
+// What a place's numbers look like, since they may have a message joined to them. Their starts can
+// tell messages apart even if the outlines vary freely.
+type Shapes {
+  outlines: Values = Values {},
+  starts: Values = Values {},
+  new_starts: u32 = 0,  // A bit for each of the latest, set if it was unlisted or had gone quiet.
 }
 
 type Value { text: Text, streak: Streak, was_common: Bool = false }
@@ -219,9 +220,7 @@ fn Slot.note_folded(edit self, text: Str) {
 
 fn Slot.is_common(self, word: Word, now: MonotonicTime) -> Bool {
   if word.kind is :number {
-    @numbers.is_common(word.text, now)
-      and @outlines.is_common(word.outline(), now)
-      and @starts.is_common(word.start(), now)
+    @numbers.is_common(word.text, now) and @shapes is some(shapes) and shapes.is_common(word, now)
   } else {
     @plain_words.is_common(word.text, now)
   }
@@ -233,24 +232,28 @@ fn Slot.learn(edit self, word: Word, now: MonotonicTime) {
   if word.kind is :number {
     @numbers.forget_outlasted_if_full(@plain_words, now)
     @numbers.learn(word.text, now, if word.is_time() { 1 } else { max_usual_numbers })
-    @outlines.forget_outlasted_if_full(@plain_words, now)
-    @outlines.learn(word.outline(), now, max_usual_numbers)
-    @starts.learn(word.start(), now)
+    if @shapes is none { @shapes = Box.of(Shapes {}) }
+    if edit @shapes is some(shapes) { shapes.learn(word, @plain_words, now) }
   } else {
     @plain_words.forget_quiet_if_full(now, max_usual_words)
     @plain_words.learn(word.text, now, max_usual_words)
   }
 }
 
-fn Starts.is_common(self, start: Str, now: MonotonicTime) -> Bool {
-  @were_new.count_ones() >= new_starts_to_vary or @values.is_common(start, now)
+fn Shapes.is_common(self, number: Word, now: MonotonicTime) -> Bool {
+  @outlines.is_common(number.outline(), now)
+    and (@new_starts.count_ones() >= new_starts_to_vary or @starts.is_common(number.start(), now))
 }
 
-fn Starts.learn(edit self, start: Str, now: MonotonicTime) {
-  is_new = not @values.listed.any(value => value.text == start and not value.streak.is_quiet(now))
-  @were_new = (@were_new <<% 1) | u32(Int(is_new))
-  @values.forget_quiet_if_full(now, max_usual_numbers)
-  @values.learn(start, now, max_usual_numbers)
+fn Shapes.learn(edit self, number: Word, plain_words: Values, now: MonotonicTime) {
+  @outlines.forget_outlasted_if_full(plain_words, now)
+  @outlines.learn(number.outline(), now, max_usual_numbers)
+
+  start = number.start()
+  is_new = not @starts.listed.any(value => value.text == start and not value.streak.is_quiet(now))
+  @new_starts = (@new_starts <<% 1) | u32(Int(is_new))
+  @starts.forget_quiet_if_full(now, max_usual_numbers)
+  @starts.learn(start, now, max_usual_numbers)
 }
 
 fn Values.is_common(self, text: Str, now: MonotonicTime) -> Bool {
