@@ -144,10 +144,14 @@ stalled terminal isn't taken for lost, and that a frame's bytes put those lines 
 - The line that starts a template is shown, even if a stale template is forgotten to make room for it.
 
 Whether a line that fits a template is rare or common is only tested. So only tests keep a first
-`status=FAILED` visible in a flood of `status=ok`, even if that word has never varied. NOTES.md says when
-such a line is folded, or a reply is. It's also only tested how a line is split into words, labels and
-numbers, and which template wins when several fit. Random sessions of look-alike messages compare folding
-with a plain model.
+`status=FAILED` visible in a flood of `status=ok`, even if that word has never varied, or `FIRE(belt3)`
+among `scanned(PK7@York)`. NOTES.md says when such a line is folded, or a reply is. It's also only tested
+how a line is split into words, labels and numbers, and which template wins when several fit. Random
+sessions of look-alike messages compare folding with a plain model.
+
+**Labels.** It's proved that a template records the words of each line that its counter folds, that nothing
+it learns later drops one, and that a place which lists its values lists all that were recorded there.
+Writing those places out as the label's text is only tested, in random sessions.
 
 **Followed parcels.** It's proved that:
 - `:follow` follows its parcel until an `:unfollow` of that parcel, or of all. Unfollowing one leaves the

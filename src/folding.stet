@@ -164,7 +164,10 @@ spec fn was_folded(before: Folder, after: Folder, line: Str, its_words: [Word]) 
 }
 
 spec fn Counter.can_fold(self, line: [Word]) -> Bool {
-  @source is :template(template) and template.fits(line) and template.fixed_words_match(line)
+  @source is :template(template)
+    and template.fits(line)
+    and template.fixed_words_match(line)
+    and (every at, word in line { template.covers(at, word.text) })
 }
 
 // The line went to the lowest-numbered of the counters that mute it.

@@ -24,6 +24,12 @@ pub type Template {
   streak: Streak,
   pub readonly last_seen: MonotonicTime,  // A muted line can move this on, but not the streak.
 }
+  // What a pattern has once had to cover, it always does.
+  claim every method {
+    every at: Int, text: Text {
+      if (old self).covers(at, text) { @covers(at, text) }
+    }
+  }
 
 // One place in a template. `first` is what the template's first line had there.
 type Slot {
@@ -41,6 +47,7 @@ type Slot {
   others_folded: List<Text> = [],
 }
   claim @has_varied or (@numbers.has_only(@first) and @plain_words.has_only(@first))
+  claim @has_varied or @others_folded.is_empty()
 
 type Values {
   listed: List<Value> = [],
@@ -92,6 +99,16 @@ spec fn Slot.agrees(self, word: Word) -> Bool { not @has_varied and word.text ==
 pub spec fn Template.fixed_words_match(self, line: [Word]) -> Bool {
   line.size == @slots.size
     and (every at in 0..line.size { @slots[at].has_varied or line[at].text == @slots[at].first })
+}
+
+// Whether the pattern has to have this text in that place, or else a *.
+pub spec fn Template.covers(self, at: Int, text: Str) -> Bool {
+  @slots.get(at) is some(slot) and slot.covers(text)
+}
+
+spec fn Slot.covers(self, text: Str) -> Bool {
+  @others_folded.size > max_listed_values
+    or if text == @first { @has_folded_first } else { @others_folded.has(text) }
 }
 
 // The words of the line that started the template.
@@ -170,7 +187,10 @@ pub fn Template.learn(edit self, line: [Word], now: MonotonicTime) {
 
 // Has the pattern cover this line from now on.
 pub fn Template.note_folded(edit self, line: [Word]) {
-  require line.size == @slots.size
+  proved require @fixed_words_match(line)
+  claim every at, word in line { @covers(at, word.text) }
+  claim @first_words() == (old self).first_words() and @fixed_words_match(line)
+  claim if (old self).fits(line) { @fits(line) }
 
   for at, word in line { @slots[at].note_folded(word.text) }
 }
@@ -200,6 +220,12 @@ fn Slot.pattern(self) -> Text {
 // Returns none for a place that's written as *. Rare values are left out, since their lines were
 // shown and aren't in the counter.
 fn Slot.listed_values(self) -> List<Text>? {
+  claim if result is some(listed) {
+    every text: Text {
+      if @covers(text) { listed.has(text) }
+    }
+  }
+
   if not @has_varied { return [@first] }
   if @numbers.last_overflow is not none or @plain_words.last_overflow is not none { return none }
   values = @numbers.listed + @plain_words.listed
@@ -211,6 +237,8 @@ fn Slot.listed_values(self) -> List<Text>? {
 }
 
 fn Slot.note_folded(edit self, text: Str) {
+  proved require @has_varied or text == @first
+
   if text == @first {
     @has_folded_first = true
   } else if @others_folded.size <= max_listed_values and not @others_folded.has(text) {
