@@ -1,14 +1,10 @@
 # Notes
 
-## Open questions
-
-- Should a muted word also hide the first line of a new template, or a line that names a followed parcel? The ticket on muting folds every line that has the word, but SPEC.md says that those two are never folded (rules 2 and 3). So they're still shown. After `:mute printer`, a first `printer on fire` is shown, and its repeats are muted.
-
 ## Rules that must always hold
 
 1. The lines that I was shown plus the lines in the counters equal the lines that the service printed.
-2. The first line of a new template is never folded.
-3. A line that names a parcel that I follow is never folded.
+2. The first line of a new template is never folded, even if it has a muted word.
+3. A line that names a parcel that I follow is never folded, even if it has a muted word.
 4. Ctrl-C reaches the service promptly, however much it prints, however slow my terminal is and however long a search takes.
 5. The log has every byte that the service printed, in order, and nothing is folded until it's there.
 6. What I type stays in one place, and nothing that the service prints can disturb it.

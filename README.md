@@ -85,7 +85,8 @@ again resumes it. Both commands ignore ASCII case.
   over 4 KB are waiting and the service throws its input away, as by `tcflush`, it may get a line's end.
 - A reply that takes over 1 s, or has the flood's shape, can be folded. Read it with `:open`, or in the log.
 - There's no list of words that are always shown. An odd value can be folded where values vary freely,
-  such as `at UNKNOWN` among 17 depots. `:follow UNKNOWN` shows it.
+  such as `at UNKNOWN` among 17 depots, or a first `status=500` just after eight other rare codes.
+  `:follow UNKNOWN` shows it.
 - Where the rest of a word with a digit varies freely, only its start, before that digit, makes it stand
   out. So `scanned(PK7@FIRE)` is folded among ten cities, as is `3号传送带起火` among lines that begin with a
   number. Where the starts vary freely too, as in `RX123456789GB`, even a first `E500_TIMEOUT` is folded.
@@ -93,7 +94,13 @@ again resumes it. Both commands ignore ASCII case.
 - A muted word also hides other messages that have it and fit a known template, such as `printer 3 is low
   on ink` after `printer 1 is low on paper`. Each muted word is looked for in each line, so 100 of them
   made folding three or four times slower.
-- Counters are never dropped, so memory grows with them. 100 counters of 32,000-word lines took 740 MB.
+- Muting hides nothing if each line is a new template, as with `heartbeat` and two random names. On a short
+  screen, busy counters may leave a muted word's only in `:counters`.
+- A base64 value that ends in `=` and has no digit is taken for a label, so its line is shown as new.
+- A progress line that uses only carriage returns is one long line, and is never folded.
+- Quick resizes, as in dragging a tmux window, can erase shown lines from the screen. The log has them.
+- The service doesn't inherit open files, so `flood cat <(echo config)` and `3<file` don't work.
+- Counters are never dropped, so memory grows with them. 100 counters of 32,000-word lines took 700 MB.
 - `:open` reaches back 200 lines. `:search` finds the rest.
 - Don't count on a search to notice an edit in place that keeps the log's size. Checksums nearly always
   do, and then the line counts as not searched. So do lines that an edit has moved.
