@@ -25,8 +25,8 @@ const exit_check_time = 100ms
 // How soon input is offered again to a service that had no room for it.
 const resend_time = 20ms
 
-// A terminal gets to this much input at once. It holds any more until the service has read some,
-// and only then echoes it. So once that much has been sent, echo is also checked between writes.
+// A terminal handles this much unread input as it arrives, and would echo the rest only when the
+// service reads. So once that much has been sent, echo is also checked between writes.
 const terminal_input_size = 4095
 const echo_check_time = 100ms
 

@@ -45,11 +45,8 @@ const time_to_start = 30s
 fn start_keeper(command: [Text], options: exec.Start) -> (exec.Child, net.Conn) {
   (report, report_writer) = new_pipe()
   (end_notice, notice_writer) = new_pipe()
-  child = Role.keeper.start(
-    command,
-    [report_writer.id(), notice_writer.id()],
-    options,
-  ) catch cause {
+  writers = [report_writer.id(), notice_writer.id()]
+  child = Role.keeper.start(command, writers, options) catch cause {
     fail StartError.no_keeper(cause)
   }
 
@@ -104,7 +101,7 @@ pub fn Service.write(self, bytes: [u8]) -> Size {
 }
 
 // An echo can't be told from what the service prints. It isn't turned on again after a write, since
-// the terminal gets to the input later.
+// the terminal may not have handled that input yet.
 pub fn Service.turn_off_echo(self) {
   // Either call fails only if the service is gone.
   :ok(found) = Exec.modes(@terminal) else return
