@@ -128,10 +128,12 @@ fn is_usual_number(number: Str, history: [(Text, Duration)], now: Duration) -> B
 
 fn has_usual_start(number: Str, history: [(Text, Duration)], now: Duration) -> Bool {
   starts = history.filter(seen => has_digit(seen.0)).map(seen => (start_of(seen.0), seen.1))
-  were_new = List.filled_by(
-    starts.size,
-    at => not starts[..at].any(seen => seen.0 == starts[at].0 and starts[at].1 - seen.1 <= 10s),
-  )
+  var last_seen = Map<Text, Duration>(), were_new = List<Bool>()
+  for (start, time) in starts {
+    were_new.push(not (last_seen.get(start) is some(earlier) and time - earlier <= 10s))
+    last_seen[start] = time
+  }
+
   were_new.last_items(32).count(was_new => was_new) >= 8
     or is_common(starts.filter(seen => seen.0 == start_of(number)).map(seen => seen.1), now)
 }
