@@ -3,21 +3,17 @@
 ## Rules that must always hold
 
 1. The lines that I was shown plus the lines in the counters equal the lines that the service printed.
-2. The first line of a new template is never folded, even if it has a muted word.
-3. A line that names a parcel that I follow is never folded, even if it has a muted word.
-4. Ctrl-C reaches the service promptly, however much it prints, however slow my terminal is and however long a search takes.
-5. The log has every byte that the service printed, in order, and nothing is folded until it's there.
+2. The first line of a new template, and a line that names a parcel that I follow, are never folded, even if they have a muted word.
+3. A counter's label is true of every line that it has folded.
+4. The log has every byte that the service printed, in order, and no line is folded or muted until it's there.
+5. Ctrl-C reaches the service promptly, however much it prints, however slow my terminal is and however long a search takes.
 6. What I type stays in one place, and nothing that the service prints can disturb it.
-7. When I stop the relay, the service gets its 5 s to finish, with or without a start script, and its last words are in the log.
-8. After such a stop, nothing that the relay may signal in the command's process group is still running, and my terminal is as I left it.
-9. A search counts every line that it covers and that has my words, once, and no other line, or else it says how many it couldn't search.
-10. Each line that names a parcel is either covered by the search that `:follow` starts, or shown after that command, and none is both.
-11. A search changes no total, no counter, nothing about what's folded and nothing in the log, and the relay never waits for one before it ends.
-12. A muted line is still in the log, and a search still finds it.
-13. Muting and unmuting change nothing about the lines that came before, and send the service nothing.
-14. The service gets each line that I send whole or not at all, and never joined to another.
-15. What I type is neither logged nor counted, unless the service prints it.
-16. A counter's label is true of every line that it has folded.
+7. The service gets each line that I send whole or not at all, and never joined to another. The one exception is a service that throws its input away while over 4 KB are waiting, which may then get just a line's end.
+8. What I type is neither logged nor counted, unless the service prints it. There are two exceptions, both for a service that turns its terminal's echo on: a line that's sent at that very instant, and unread input beyond the first 4 KB if the service starts to read within 0.1 s.
+9. When I stop the relay, the service gets its 5 s to finish, with or without a start script, and its last words are in the log. Afterward, nothing that the relay may signal in the command's process group is still running, and my terminal is as I left it.
+10. A search counts every line that it covers and that has my words, whether shown, folded or muted, once, and no other line, or else it says how many it couldn't search.
+11. Each line that names a parcel is either covered by the search that `:follow` starts, or shown after that command, and none is both.
+12. Searching, muting and unmuting change nothing about the lines that came before, in the totals, the counters or the log, and send the service nothing. A search also changes nothing about what's folded later, and the relay never waits for one before it ends.
 
 ## Other rules
 
