@@ -262,6 +262,27 @@ test "a label still has an outage's code once that has been forgotten" {
   expect folder.counts() == [(`scan * status={200|500}`, 2001)]
 }
 
+test "a label gives up to three values for a place, and then a *" {
+  var folder = Folder.new()
+  for status in ["ok", "500", "LOST"] {
+    for _ in 0..10 { _ = folder.feed("scan status {status}") }
+  }
+
+  expect (folder.received, folder.shown, folder.folded()) == (30, 9, 21)
+  expect folder.counts() == [(`scan status {500|ok|LOST}`, 21)]
+
+  for _ in 0..10 { _ = folder.feed("scan status LATE") }
+  expect (folder.received, folder.shown, folder.folded()) == (40, 12, 28)
+  expect folder.counts() == [("scan status *", 28)]
+}
+
+test "blank lines have a counter like any others" {
+  var folder = Folder.new()
+  for _ in 0..5 { _ = folder.feed("") }
+  expect (folder.received, folder.shown, folder.folded()) == (5, 3, 2)
+  expect folder.counts() == [("(a blank line)", 2)]
+}
+
 // A run of one status, a while of the first one, and then some that have never been seen.
 type Spell { status: u8, lines: u8, calm_seconds: u8, odd_ones: u8 }
 

@@ -332,6 +332,17 @@ test "a muted word matches as in a search, and doesn't hide a long line" {
   expect desk.close().count("x") == 70_000
 }
 
+test "a muted flood shows just its first line, and the parcels that are still followed" {
+  var desk = Desk.new(columns: 80)
+  desk.type_keys(":f PK150\r:f PK160\r:f PK170\r:u pk160\r:m york\r")
+  desk.flood(100, 200)
+  expect desk.look()
+    .contains("> :m york\nscan PK100 at York\nscan PK150 at York\nscan PK170 at York\n\n")
+  expect desk.look().contains("\n 100 received = 3 shown + 97 folded")
+  expect desk.session.folder.counters.map(counter => (counter.label(), counter.count))
+    == [("muted: york", 97)]
+}
+
 test "a refused :mute or :unmute says why, and makes no counter" {
   var desk = Desk.new()
   (keys, answer) = each(

@@ -38,7 +38,7 @@ def kill_if_running(pid):
 
 
 class Relay:
-    def __init__(self, command):
+    def __init__(self, command, options=("--log", "log")):
         for name in ["log", "ready", "signaled"]:
             if os.path.exists(name):
                 os.remove(name)
@@ -47,7 +47,7 @@ class Relay:
         if self.pid == 0:
             fcntl.ioctl(0, termios.TIOCSWINSZ, struct.pack("4H", 24, 100, 0, 0))
             program = os.environ["PROGRAM"]
-            os.execve(program, [program, "--log", "log", *command], {**os.environ, "TERM": "xterm"})
+            os.execve(program, [program, *options, *command], {**os.environ, "TERM": "xterm"})
 
     def __enter__(self):
         return self

@@ -112,6 +112,13 @@ for last_line, code in ENDINGS[1:]:
         expect_end(relay, code, seconds=5)
         assert kill_if_running(int(relay.log())), "a process that ignores the hangup was killed"
 
+# Keys still reach the service's terminal during that wait.
+with Relay(["sh", "-c", "cat </dev/tty >got & exit 3"]) as relay:
+    relay.pass_time(1)
+    relay.type(b"hello\r\x04")
+    expect_end(relay, 3, seconds=0, slack=1)
+    assert (Path("got").read_text(), relay.log()) == ("hello\n", b"")
+
 # A stop during that wait is like any other, and has 5 s of its own.
 for stop, code in STOPS:
     check_stop([(launch, TOO_LONG, 0.3) for launch in LAUNCHES], stop, code, after=0)
