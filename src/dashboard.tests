@@ -1,7 +1,7 @@
 const start = MonotonicTime.distant_past()
 
 fn Folder.repeat(edit self, line: Str, times: Int, after: Duration = 0s) {
-  for _ in 0..times { @receive(:whole(line), start + after) }
+  for _ in 0..times { _ = @receive(:whole(line), start + after) }
 }
 
 fn text_of(row: Row) -> Text { row.map(run => run.text).join("") }

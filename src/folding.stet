@@ -20,12 +20,11 @@ pub type Folder {
   pub readonly shown: Int = 0,
   pub readonly counters: List<Counter> = [],  // Counter number n is at n - 1, for good.
   pub readonly followed: List<Text> = [],
-  pub readonly unprinted: List<ShownLine> = [],
   candidates: List<Template> = [],
   replies_until: MonotonicTime = MonotonicTime.distant_past(),
   has_ever_muted: Bool = false,  // Until then, no time is spent looking for muted words.
   pub readonly pieces: ProofOnly<List<Piece>> = proof_only([]),  // All that it has received.
-  pub readonly queued: ProofOnly<List<Piece>> = proof_only([]),  // Those that it didn't fold.
+  pub readonly unfolded: ProofOnly<List<Piece>> = proof_only([]),  // Those that it returned.
 }
   claim @received == @shown + @counters.sum(counter => counter.count)
 
@@ -75,29 +74,27 @@ pub fn Folder.folded(self) -> Int {
   @counters.sum(counter => counter.count)
 }
 
-// A line that's too long to be held whole is never folded, since any part of it might name a
-// parcel.
-pub fn Folder.receive(edit self, piece: Piece, now: MonotonicTime) {
+// Returns what to print, or none if the line was folded. A line that's too long to be held whole is
+// never folded, since any part of it might name a parcel.
+pub fn Folder.receive(edit self, piece: Piece, now: MonotonicTime) -> ShownLine? {
   claim @received == old @received + if piece is :more_of_long_line(_) { 0 } else { 1 }
   claim @followed == old @followed
   claim @pieces == old @pieces + [piece]
-  claim @queued == if @unprinted == old @unprinted { old @queued } else { old @queued + [piece] }
+  claim @unfolded == if result is none { old @unfolded } else { old @unfolded + [piece] }
 
   // A line goes to the screen, or to one counter that it fits or that mutes it, and never to both.
-  claim if piece is :whole(line) {
-    was_shown(old self, self, line)
-      or was_folded(old self, self, line, words.split(line))
-      or was_muted(old self, self, line)
+  claim if result is some(printed) {
+    printed.text == piece.content() and was_shown(old self, self, piece)
+  } else {
+    piece is :whole(line)
+      and (was_folded(old self, self, line, words.split(line)) or was_muted(old self, self, line))
   }
-
-  claim if piece is :start_of_long_line(text) { was_shown(old self, self, text) }
-  claim if piece is :more_of_long_line(text) { was_queued(old self, self, text) }
 
   // A line that names a followed parcel is shown, in capitals or not.
   claim if piece is :whole(line) {
     every parcel: Text {
       if (old self).follows(parcel) and line.lower_ascii().contains(parcel.lower_ascii()) {
-        was_shown(old self, self, line)
+        result is not none
       }
     }
   }
@@ -106,7 +103,9 @@ pub fn Folder.receive(edit self, piece: Piece, now: MonotonicTime) {
   claim if piece is :whole(line) and (old self).mutes(line) {
     (any parcel in old @followed { line.lower_ascii().contains(parcel.lower_ascii()) })
       or is_unfamiliar(old self, words.split(line))
-      or (was_muted(old self, self, line) and has_learned_nothing(old self, self))
+      or (result is none
+        and was_muted(old self, self, line)
+        and has_learned_nothing(old self, self))
   }
 
   // The service's output neither mutes a word nor unmutes one.
@@ -114,12 +113,12 @@ pub fn Folder.receive(edit self, piece: Piece, now: MonotonicTime) {
 
   // A line that fits no template is shown.
   claim if piece is :whole(line) and is_unfamiliar(old self, words.split(line)) {
-    was_shown(old self, self, line)
+    result is not none
   }
 
   // However lines are matched, no template comes into being unseen.
-  claim if piece is :whole(line) and template_count(self) > template_count(old self) {
-    was_shown(old self, self, line)
+  claim if piece is :whole(_) and template_count(self) > template_count(old self) {
+    result is not none
   }
 
   // That includes one that takes a stale one's place. It's made of the very line that's shown.
@@ -127,36 +126,29 @@ pub fn Folder.receive(edit self, piece: Piece, now: MonotonicTime) {
     if @has_template(first_words) and not (old self).has_template(first_words) {
       piece is :whole(line)
         and first_words == words.split(line).map(word => word.text)
-        and was_shown(old self, self, line)
+        and result is not none
     }
   }
 
-  spec queue_size = @unprinted.size
-  match piece {
+  printed: ShownLine? = match piece {
     :whole(line) => @receive_line(line, now)
     :start_of_long_line(text) => @show(text, :rare)
-    :more_of_long_line(text) => @unprinted.push(ShownLine { text, reason: :rare })
+    :more_of_long_line(text) => ShownLine { text, reason: :rare }
   }
 
   @pieces = proof_only(@pieces + [piece])
-  @queued = proof_only(if @unprinted.size > queue_size { @queued + [piece] } else { @queued })
+  @unfolded = proof_only(if printed is none { @unfolded } else { @unfolded + [piece] })
+  printed
 }
 
-spec fn was_shown(before: Folder, after: Folder, line: Str) -> Bool {
-  after.shown == before.shown + 1 and was_queued(before, after, line)
-}
-
-spec fn was_queued(before: Folder, after: Folder, text: Str) -> Bool {
-  after.unprinted.size == before.unprinted.size + 1
-    and after.unprinted[..before.unprinted.size] == before.unprinted
-    and after.unprinted[before.unprinted.size].text == text
+spec fn was_shown(before: Folder, after: Folder, piece: Piece) -> Bool {
+  after.shown == before.shown + Int(piece.starts_line())
     and after.counters.size == before.counters.size
     and (every at in 0..after.counters.size { has_same_lines(before, after, at) })
 }
 
 spec fn was_folded(before: Folder, after: Folder, line: Str, its_words: [Word]) -> Bool {
   after.shown == before.shown
-    and after.unprinted == before.unprinted
     and after.counters.size >= before.counters.size
     and (any at in 0..after.counters.size {
       after.counters[at].can_fold(its_words) and is_only_taker(before, after, line, at)
@@ -173,7 +165,6 @@ spec fn Counter.can_fold(self, line: [Word]) -> Bool {
 // The line went to the lowest-numbered of the counters that mute it.
 spec fn was_muted(before: Folder, after: Folder, line: Str) -> Bool {
   after.shown == before.shown
-    and after.unprinted == before.unprinted
     and after.counters.size == before.counters.size
     and (any at in 0..before.counters.size {
       before.is_first_to_mute(line, at) and is_only_taker(before, after, line, at)
@@ -244,7 +235,7 @@ spec fn Folder.has_template(self, first_words: [Text]) -> Bool {
   }) or (any template in @candidates { template.first_words() == first_words })
 }
 
-fn Folder.receive_line(edit self, line: Str, now: MonotonicTime) {
+fn Folder.receive_line(edit self, line: Str, now: MonotonicTime) -> ShownLine? {
   if @names_followed_parcel(line) { return @show(line, :followed) }
   verdict = match @find_muting_counter(line) {
     some(at) => @classify_muted(words.split(line), at, now)
@@ -253,7 +244,10 @@ fn Folder.receive_line(edit self, line: Str, now: MonotonicTime) {
 
   match verdict {
     :show(reason) => @show(line, reason)
-    :fold(at) => @fold(line, at, now)
+    :fold(at) => {
+      @fold(line, at, now)
+      none
+    }
   }
 }
 
@@ -382,10 +376,10 @@ fn remember(edit candidates: List<Template>, take template: Template) {
   candidates.push(template)
 }
 
-fn Folder.show(edit self, text: Str, reason: Reason) {
+fn Folder.show(edit self, text: Str, reason: Reason) -> ShownLine {
   @received += 1
   @shown += 1
-  @unprinted.push(ShownLine { text, reason })
+  ShownLine { text, reason }
 }
 
 fn Folder.fold(edit self, line: Str, at: Size, now: MonotonicTime) {
@@ -416,8 +410,6 @@ pub fn Counter.last_active(self) -> MonotonicTime {
     :mute(mute) => mute.last_active
   }
 }
-
-pub fn Folder.take_unprinted(edit self) -> List<ShownLine> { replace(edit @unprinted, []) }
 
 pub fn Folder.expect_reply(edit self, now: MonotonicTime) { @replies_until = now + reply_time }
 

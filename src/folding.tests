@@ -5,10 +5,9 @@ const start = MonotonicTime.distant_past()
 
 // Returns why the line was shown, or none if it was folded.
 fn Folder.feed(edit self, line: Str, after: Duration = 0s) -> Reason? {
-  @receive(:whole(line), start + after)
-  printed = @take_unprinted()
-  expect printed.size <= 1 and printed.all(each => each.text == line)
-  printed.first()?.reason
+  printed = @receive(:whole(line), start + after) else return none
+  expect printed.text == line
+  printed.reason
 }
 
 fn scan(parcel: Int) -> Text { "scan PK{parcel} at York status ok" }
@@ -375,11 +374,11 @@ test "a reply that comes after a second is learned and folded like any other out
 test "a long line is shown in all its parts, and counts once" {
   var folder = Folder.new()
   for _ in 0..10 {
-    folder.receive(:start_of_long_line("a"), start)
-    folder.receive(:more_of_long_line("b"), start)
+    expect folder.receive(:start_of_long_line("a"), start)?.text == "a"
+    expect folder.receive(:more_of_long_line("b"), start)?.text == "b"
   }
 
-  expect (folder.received, folder.shown, folder.unprinted.size) == (10, 10, 20)
+  expect (folder.received, folder.shown) == (10, 10)
 }
 
 test "one-off messages push out only each other" {

@@ -36,8 +36,7 @@ pub type Session {
   claim @folder.pieces == @splitter.pieces
   claim has_true_totals(@folder)
 
-  // No line is left in the folder's queue, and only drawing takes one out of the screen's.
-  claim @folder.unprinted.is_empty()
+  // Only drawing takes a line out of the screen's queue.
   claim every method except [draw, close] { (old @screen.waiting).is_prefix_of(@screen.waiting) }
 
   // Nothing else is taken for the service's output.
@@ -85,7 +84,7 @@ pub fn Session.receive(edit self, output: [u8], now: MonotonicTime) {
   pieces = @splitter.push(output)
   for at, piece in pieces {
     invariant @folder.pieces == old @folder.pieces + pieces[..at]
-    invariant (old @folder.queued).is_prefix_of(@folder.queued)
+    invariant (old @folder.unfolded).is_prefix_of(@folder.unfolded)
     invariant folding.has_same_mutes(old @folder, @folder)
     invariant texts_of(@screen.waiting) == texts_due(old self, @folder)
 
@@ -95,29 +94,30 @@ pub fn Session.receive(edit self, output: [u8], now: MonotonicTime) {
 
 spec fn has_true_totals(folder: Folder) -> Bool {
   folder.received == lines.lines_started(folder.pieces)
-    and folder.shown == lines.lines_started(folder.queued)
+    and folder.shown == lines.lines_started(folder.unfolded)
 }
 
-// What was already waiting to be printed, and then what the folder has queued since.
+// What was already waiting to be printed, and then what the folder has left unfolded since.
 spec fn texts_due(before: Session, folder: Folder) -> [[Text]] {
-  since = folder.queued[min(before.folder.queued.size, folder.queued.size)..]
+  since = folder.unfolded[min(before.folder.unfolded.size, folder.unfolded.size)..]
   texts_of(before.screen.waiting) + since.map(piece => [piece.content()])
 }
 
 spec fn texts_of(rows: [screen.Row]) -> [[Text]] { rows.map(runs => runs.map(run => run.text)) }
 
 fn fold_or_print(piece: Piece, edit folder: Folder, edit screen: Screen, now: MonotonicTime) {
-  proved require folder.unprinted.is_empty() and has_true_totals(folder)
-  claim folder.unprinted.is_empty() and has_true_totals(folder)
+  proved require has_true_totals(folder)
+  claim has_true_totals(folder)
   claim folder.pieces == old folder.pieces + [piece] and folder.followed == old folder.followed
   claim folding.has_same_mutes(old folder, folder)
   claim (old screen.waiting).is_prefix_of(screen.waiting)
-  claim (folder.queued == old folder.queued and screen.waiting == old screen.waiting)
-    or (folder.queued == old folder.queued + [piece]
+  claim (folder.unfolded == old folder.unfolded and screen.waiting == old screen.waiting)
+    or (folder.unfolded == old folder.unfolded + [piece]
       and texts_of(screen.waiting) == texts_of(old screen.waiting) + [[piece.content()]])
 
-  folder.receive(piece, now)
-  for line in folder.take_unprinted() { screen.print(row(line.text, style_for(line.reason))) }
+  if folder.receive(piece, now) is some(line) {
+    screen.print(row(line.text, style_for(line.reason)))
+  }
 }
 
 table style_for(reason: folding.Reason) -> tui.Style {

@@ -31,6 +31,9 @@ test "it pages just as if every line had been wrapped at once" (
 
 fn a_counter() -> Counter {
   var folder = folding.Folder.new()
-  for _ in 0..4 { folder.receive(:whole("tick"), MonotonicTime.distant_past()) }
+  for _ in 0..4 {
+    _ = folder.receive(:whole("tick"), MonotonicTime.distant_past())
+  }
+
   folder.counters[0]
 }
