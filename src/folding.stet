@@ -38,7 +38,7 @@ pub type Folder {
     every earlier in 0..later { not have_same_word(@counters[earlier], @counters[later]) }
   }
 
-  claim @has_ever_muted or (every counter in @counters { counter.word() is none })
+  claim @has_ever_muted or (every counter in @counters { counter.lower_word() is none })
 
   // A parcel is followed until it's unfollowed.
   claim every method except [unfollow, unfollow_all] { (old @followed).is_prefix_of(@followed) }
@@ -116,12 +116,14 @@ pub fn Folder.receive(edit self, piece: Piece, now: MonotonicTime) -> ShownLine?
     result is not none
   }
 
-  // However lines are matched, no template comes into being unseen.
-  claim if piece is :whole(_) and template_count(self) > template_count(old self) {
+  // However lines are matched, no counter or template comes into being unseen.
+  claim if piece is :whole(_)
+      and counters_and_candidates(self) > counters_and_candidates(old self) {
     result is not none
   }
 
-  // That includes one that takes a stale one's place. It's made of the very line that's shown.
+  // That includes a template that takes a stale one's place. It's made of the very line that's
+  // shown.
   claim every first_words: List<Text> {
     if @has_template(first_words) and not (old self).has_template(first_words) {
       piece is :whole(line)
@@ -227,7 +229,10 @@ spec fn Counter.fits(self, line: [Word]) -> Bool {
   @source is :template(template) and template.fits(line)
 }
 
-spec fn template_count(folder: Folder) -> Int { folder.counters.size + folder.candidates.size }
+// It stays the same when a candidate gets a counter.
+spec fn counters_and_candidates(folder: Folder) -> Int {
+  folder.counters.size + folder.candidates.size
+}
 
 spec fn Folder.has_template(self, first_words: [Text]) -> Bool {
   (any counter in @counters {
@@ -289,7 +294,7 @@ fn Folder.classify_muted(edit self, line: [Word], muted_at: Size, now: Monotonic
 }
 
 // Learns from the line, and gives its template a counter if this is the first line to be folded.
-// Nothing new is learned just after a command, so that a table in reply doesn't fold itself.
+// A reply starts no template.
 fn Folder.classify(edit self, line: [Word], now: MonotonicTime) -> Verdict {
   claim if is_unfamiliar(old self, line) { result is :show(:new_template) }
   claim every at in 0..@counters.size { has_same_lines(old self, self, at) }
@@ -305,24 +310,26 @@ fn Folder.classify(edit self, line: [Word], now: MonotonicTime) -> Verdict {
   is_reply = now < @replies_until
   if closest(@counters.size, at => @counters[at].agreement(line)) is some(at)
       and edit @counters[at].source is :template(template) {
-    is_routine = template.is_routine(line, now)
-    if is_routine or not is_reply { template.learn(line, now) }
-    if not is_routine { return :show(:rare) }
-    template.note_folded(line)
-    return :fold(at)
+    return if offer(edit template, line, is_reply, now) { :fold(at) } else { :show(:rare) }
   }
 
   if closest(@candidates.size, at => @candidates[at].agreement(line)) is some(at) {
-    is_routine = @candidates[at].is_routine(line, now)
-    if is_routine or not is_reply { @candidates[at].learn(line, now) }
-    if not is_routine { return :show(:rare) }
-    @candidates[at].note_folded(line)
+    if not offer(edit @candidates[at], line, is_reply, now) { return :show(:rare) }
     @counters.push(Counter { source: :template(@candidates.remove(at)) })
     return :fold(@counters.size - 1)
   }
 
   if not is_reply { remember(edit @candidates, Template.new(line, now)) }
   :show(:new_template)
+}
+
+// Gives a template a line that fits it, and returns whether that's to be folded. Nothing new is
+// learned from a reply, so that a table in reply doesn't fold itself.
+fn offer(edit template: Template, line: [Word], is_reply: Bool, now: MonotonicTime) -> Bool {
+  is_routine = template.is_routine(line, now)
+  if is_routine or not is_reply { template.learn(line, now) }
+  if is_routine { template.note_folded(line) }
+  is_routine
 }
 
 spec fn starts_template_only_if_shown(
@@ -446,17 +453,19 @@ pub fn Folder.unfollow_all(edit self) {
 }
 
 pub spec fn Folder.is_muted(self, word: Str) -> Bool {
-  any counter in @counters { counter.is_on() and counter.word() == word.lower_ascii() }
+  any counter in @counters {
+    counter.is_on() and counter.lower_word() == word.lower_ascii()
+  }
 }
 
-spec fn Counter.word(self) -> Str? {
+spec fn Counter.lower_word(self) -> Str? {
   if @source is :mute(mute) { mute.word.lower_ascii() } else { none }
 }
 
 spec fn Counter.is_on(self) -> Bool { @source is :mute(mute) and mute.is_on }
 
 spec fn have_same_word(a: Counter, b: Counter) -> Bool {
-  a.word() is not none and a.word() == b.word()
+  a.lower_word() is not none and a.lower_word() == b.lower_word()
 }
 
 // Each counter mutes the word that it did, if any, and a new one mutes none.
@@ -466,7 +475,7 @@ pub spec fn has_same_mutes(before: Folder, after: Folder) -> Bool {
 }
 
 spec fn Folder.muted_at(self, at: Int) -> Str? {
-  if @counters.get(at) is some(counter) and counter.is_on() { counter.word() } else { none }
+  if @counters.get(at) is some(counter) and counter.is_on() { counter.lower_word() } else { none }
 }
 
 // The totals are the same, each counter has its number and its lines, and any new one is empty.
