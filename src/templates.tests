@@ -1,8 +1,8 @@
-const start = MonotonicTime.distant_past()
+const time_zero = MonotonicTime.distant_past()
 
 fn learned(lines: [Text]) -> Template {
-  var template = Template.new(words.split(lines[0]), start)
-  for line in lines[1..] { template.teach(line, start) }
+  var template = Template.new(words.split(lines[0]), time_zero)
+  for line in lines[1..] { template.teach(line, time_zero) }
   template
 }
 
@@ -14,7 +14,7 @@ fn Template.teach(edit self, line: Str, now: MonotonicTime) {
 fn Template.accepts(self, line: Str) -> Bool { @agreement(words.split(line)) is not none }
 
 fn Template.knows(self, line: Str, after: Duration = 0s) -> Bool {
-  @is_routine(words.split(line), start + after)
+  @is_routine(words.split(line), time_zero + after)
 }
 
 fn name(n: Int) -> Text { "x".repeat(n + 1) }
@@ -47,7 +47,7 @@ test "a message is routine after three sightings, until it goes quiet" {
   var template = learned(["tick", "tick", "tick"])
   expect template.knows("tick", after: 10s)
   expect not template.knows("tick", after: 10001ms)
-  template.teach("tick", start + 11s)
+  template.teach("tick", time_zero + 11s)
   expect not template.knows("tick", after: 11s)
 }
 
@@ -69,11 +69,11 @@ test "a place varies freely after 9 different numbers or 17 different words" {
 test "rare words never become routine, however many there are in a day" {
   var template = learned(["status ok"])
   for second in 0..3600 {
-    template.teach("status ok", start + 1s * second)
+    template.teach("status ok", time_zero + 1s * second)
     if second % 30 == 0 {
       rare = "status {name(second / 30 % 40)}"
       expect not template.knows(rare, after: 1s * second)
-      template.teach(rare, start + 1s * second)
+      template.teach(rare, time_zero + 1s * second)
     }
   }
 
@@ -96,7 +96,7 @@ test "rare outlines never become routine, however many there are in a day" {
   burst = each(1, 7)
   var template = learned(List.filled_by(9, n => "scanned(PK{n})"))
   for second in 0..86_400 by 10 {
-    now = start + 1s * second
+    now = time_zero + 1s * second
     template.teach("scanned(PK{second + 9})", now)
     if second % 600 != 0 { continue }
     for n in 0..burst {
@@ -124,7 +124,7 @@ test "any start is common while 8 of the last 32 were new" {
   (odd, usual_since) = (each(7, 8), each(10, 11))
   for second in 1..=3 * odd - 2 + usual_since {
     word_start = if second % 3 == 1 and second < 3 * odd { name(second) } else { "PK" }
-    template.teach(with_start(word_start, second + 40), start + 1s * second)
+    template.teach(with_start(word_start, second + 40), time_zero + 1s * second)
   }
 
   is_common = template.knows(with_start("lost", 7), after: 1s * (3 * odd - 2 + usual_since))
@@ -133,7 +133,7 @@ test "any start is common while 8 of the last 32 were new" {
 
 test "starts that came before a flood don't hide a new one in it" {
   var template = learned(List.filled_by(20, n => with_start(name(n), n)))
-  for n in 20..120 { template.teach(with_start("PK", n), start + 250ms * n) }
+  for n in 20..120 { template.teach(with_start("PK", n), time_zero + 250ms * n) }
   expect template.knows(with_start("PK", 7), after: 30s)
   expect not template.knows(with_start("lost", 7), after: 30s)
 }
