@@ -16,12 +16,21 @@ fn scans(from: Int, to: Int) -> Text {
   List.filled_by(to - from, n => "scan PK{from + n} at York\n").join("")
 }
 
+// Runs the scene on a machine where no relay has been started yet, and this is the service.
+fn with_service(service: Script, scene: fn()) {
+  scenarios.run(main, autostart: false, () => {
+    Exec.register(keeper_program, service)
+    scene()
+  })
+}
+
+fn start_relay(arguments: Str = "--log log tracker") -> HostProcess {
+  start_command(arguments, has_terminal: true)
+}
+
 // Runs the scene against a relay whose service takes these steps, and then exits with 3.
 fn with_relay(steps: List<ScriptStep>, scene: fn(HostProcess)) {
-  scenarios.run(main, autostart: false, () => {
-    Exec.register(keeper_program, Script { code: 3, steps })
-    scene(start_command("--log log tracker --fast", has_terminal: true))
-  })
+  with_service(Script { code: 3, steps }, () => scene(start_relay("--log log tracker --fast")))
 }
 
 fn screen_of(flood: HostProcess) -> Text {
@@ -54,7 +63,7 @@ test "a flood is folded into a live counter, and the log has all of it" {
 test "a keeper that can't start isn't taken for a missing service" {
   scenarios.run(main, autostart: false, () => {
     Exec.only_scripts = true
-    flood = start_command("tracker", has_terminal: true)
+    flood = start_relay("tracker")
     expect flood.wait_for_exit(1s) == 126
     expect flood.terminal_output().contains("can't start its helper process")
   })
@@ -190,10 +199,8 @@ test ":quit stops the service" {
 test "a signal stops the service, and ends the relay within 15 s even if the keeper hangs" {
   signal = each(unix.SignalKind.term, :usr1, :usr2, :alrm)
   hangs = each(false, true)
-  scenarios.run(main, autostart: false, () => {
-    steps: List<ScriptStep> = [:stdout("up\n"), :sleep(1h)]
-    Exec.register(keeper_program, Script { steps, ignores_signals: hangs })
-    flood = start_command("tracker", has_terminal: true)
+  with_service(Script { steps: [:stdout("up\n"), :sleep(1h)], ignores_signals: hangs }, () => {
+    flood = start_relay("tracker")
     expect comes_to_show(flood, "1 received")
     flood.signal(signal)
     expect comes_to_show(flood, "stopping the service") and Exec.signals.first() == :term
@@ -215,6 +222,7 @@ StallingTerminal is Stdout {
   }
 }
 
+// This can't use `with_service`, since it gives main another terminal.
 test "a terminal that's only stalled is never taken for lost" {
   stall = each(2s, 40s, 1h, 24h)
   scenarios.run(
@@ -224,7 +232,7 @@ test "a terminal that's only stalled is never taken for lost" {
       // The service may end during the stall.
       steps: List<ScriptStep> = [:stdout("belt jammed\n"), :sleep(1m), :stdout("belt moving\n")]
       Exec.register(keeper_program, Script { code: 3, steps })
-      flood = start_command("tracker", has_terminal: true)
+      flood = start_relay("tracker")
       expect flood.wait_for_exit(stall - 1s) is none and not screen_of(flood).contains("belt")
       expect flood.wait_for_exit(2m) == 3
       expect screen_of(flood).contains("belt jammed\nbelt moving\nflood: 2 received = 2 shown")
@@ -273,7 +281,7 @@ test "quitting with a full disk says that the log is incomplete" {
 test "a second relay is refused the first one's log" {
   with_relay([:stdout("one\n"), :sleep(1m)], first => {
     expect comes_to_show(first, "1 received")
-    expect start_command("--log log tracker", has_terminal: true).wait_for_exit(1s) == 125
+    expect start_relay().wait_for_exit(1s) == 125
     expect first.wait_for_exit(2m) == 3
     expect read_file("log") == "one\n"
   })
@@ -282,15 +290,12 @@ test "a second relay is refused the first one's log" {
 // A service that prints half of its output, waits for a command, and prints the rest.
 fn with_two_part_output(scene: fn(Str)) {
   (first, second) = (scans(1000, 1030) + "belt ja", "mmed\n" + scans(1030, 1060) + "bye")
-  scenarios.run(main, autostart: false, () => {
-    steps: List<ScriptStep> = [:stdout(first), :read_until("go\r"), :stdout(second)]
-    Exec.register(keeper_program, Script { code: 3, steps })
-    scene(first + second)
-  })
+  steps: List<ScriptStep> = [:stdout(first), :read_until("go\r"), :stdout(second)]
+  with_service(Script { code: 3, steps }, () => scene(first + second))
 }
 
 fn start_following() -> HostProcess {
-  flood = start_command("--log log tracker", has_terminal: true)
+  flood = start_relay()
   flood.type_text(":follow PK1050\rgo\r")
   flood
 }
@@ -317,10 +322,9 @@ test "whatever fails, the service's own exit code means that nothing was lost" {
 }
 
 test "whatever fails, a search finds every line, or says how many it missed" {
-  scenarios.run(main, autostart: false, () => {
-    Exec.register(keeper_program, Script { steps: [:stdout(scans(1000, 1030)), :sleep(1h)] })
+  with_service(Script { steps: [:stdout(scans(1000, 1030)), :sleep(1h)] }, () => {
     simulate(() => {
-      flood = start_command("--log log tracker", has_terminal: true)
+      flood = start_relay()
       if not comes_to_show(flood, "30 received") { return }
       flood.type_text(":s york\r")
       if not comes_to_show(flood, "of 30 found") { return }
