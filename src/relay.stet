@@ -351,7 +351,7 @@ fn State.press_signal_key(edit self, key: SignalKey, was_signaled: Bool, now: Mo
   @redraw()
 }
 
-fn State.unsent(self) -> List<u8> { @session.unsent }
+fn State.unsent(self) -> List<u8> { @session.input.unsent }
 fn State.mark_sent(edit self, size: Size) { @session.mark_sent(size) }
 
 fn State.resize(edit self, size: (Int, Int)) {

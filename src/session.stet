@@ -5,6 +5,7 @@ import extra/tui
 import ./commands
 import ./dashboard { Rates }
 import ./folding { Folder }
+import ./input_queue { InputQueue }
 import ./keyboard { SignalKey }
 import ./lines { Piece, Splitter }
 import ./results { Query, Results }
@@ -16,7 +17,6 @@ const prompt = "> "
 
 // Linux silently cuts off a longer line that's typed at a terminal.
 const max_typed_bytes = 4095
-const end_of_input: u8 = 0x04
 
 pub type Session {
   splitter: Splitter = Splitter.new(),
@@ -24,13 +24,11 @@ pub type Session {
   rates: Rates,
   screen: Screen,
   editor: tui.Editor = tui.Editor.new([]),
-  pub readonly unsent: List<u8> = [],  // What has been typed, and the service has yet to take.
-  is_mid_line: Bool = false,           // The service has taken just part of a line.
+  pub readonly input: InputQueue = InputQueue.new(),
   pub readonly is_quitting: Bool = false,
   viewer: Viewer? = none,
   latest_search: Int = 0,  // Searches are numbered, so that an abandoned one's reports are ignored.
   alarm: Text? = none,
-  sent: ProofOnly<List<u8>> = proof_only([]),  // All the input that the service has taken.
 }
   // Each line of the output has reached the folder once, in order, and has been counted.
   claim @folder.pieces == @splitter.pieces
@@ -46,27 +44,8 @@ pub type Session {
   claim every method except [press, submit] { @folder.followed == old @folder.followed }
   claim every method except [press, submit] { folding.has_same_mutes(old @folder, @folder) }
 
-  // The service is never left with part of a line. Once it has some, the rest comes next.
-  claim not ends_mid_line(@sent + @unsent) and @is_mid_line == ends_mid_line(@sent)
-  claim every method except [mark_sent] { @owed_input() == (old self).owed_input() }
-
-// Whether the byte is the last of a line, or a key that's sent by itself.
-fn ends_entry(byte: u8) -> Bool { byte == '\r' or byte == end_of_input or is_signal_key(byte) }
-
-fn is_signal_key(byte: u8) -> Bool {
-  byte == SignalKey.interrupt.byte or byte == SignalKey.quit.byte
-}
-
-spec fn ends_mid_line(input: [u8]) -> Bool { input.last() is some(byte) and not ends_entry(byte) }
-
-// The rest of the line that the service has part of, if there is one.
-spec fn Session.owed_input(self) -> [u8] {
-  if ends_mid_line(@sent) and @unsent.find_where(byte => ends_entry(byte)) is some(end) {
-    @unsent[..end + 1]
-  } else {
-    []
-  }
-}
+  // Only sending it changes the rest of a line that the service has part of.
+  claim every method except [mark_sent] { @input.owed() == (old @input).owed() }
 
 pub fn Session.new(size: (Int, Int), palette: colors.ColorSupport, now: MonotonicTime) -> Session {
   Session { rates: Rates.new(now), screen: Screen.new(size, palette) }
@@ -79,7 +58,7 @@ pub fn Session.receive(edit self, output: [u8], now: MonotonicTime) {
   claim texts_of(@screen.waiting) == texts_due(old self, @folder)
 
   // What has been typed is left alone.
-  claim identical(@editor, old @editor) and @unsent == old @unsent
+  claim identical(@editor, old @editor) and @input.unsent == old @input.unsent
 
   pieces = @splitter.push(output)
   for at, piece in pieces {
@@ -151,7 +130,9 @@ pub fn Session.press(edit self, event: tui.Event, now: MonotonicTime) {
 
   // A search changes no total or counter, and sends nothing to the service.
   claim every commands.parse returned request {
-    if request is :search(_) { identical(@folder, old @folder) and @unsent == old @unsent }
+    if request is :search(_) {
+      identical(@folder, old @folder) and @input.unsent == old @input.unsent
+    }
   }
 
   // :mute and :unmute do as they say, leave the earlier lines alone, and send nothing either.
@@ -159,7 +140,7 @@ pub fn Session.press(edit self, event: tui.Event, now: MonotonicTime) {
     if request is :mute(word) | :unmute(word) {
       @folder.is_muted(word) == (request is :mute(_))
         and folding.has_same_past(old @folder, @folder)
-        and @unsent == old @unsent
+        and @input.unsent == old @input.unsent
     }
   }
 
@@ -174,7 +155,7 @@ pub fn Session.press(edit self, event: tui.Event, now: MonotonicTime) {
 
   match event {
     :key(:enter, _) | :key(:char('j'), :ctrl) => @submit(now)
-    :key(:char('d'), :ctrl) if @editor.text().is_empty() => @unsent.push(end_of_input)
+    :key(:char('d'), :ctrl) if @editor.text().is_empty() => @input.add_end_of_input()
     :key(:char('l'), :ctrl) => @screen.resize((@screen.columns, @screen.rows))
     :key(:escape, _) => @viewer = none
     :key(:page_up, _) => @page_up()
@@ -201,7 +182,7 @@ fn Session.submit(edit self, now: MonotonicTime) {
   request = commands.parse(line) catch mistake { return @note(mistake.advice) }
   match request {
     :send(text) => {
-      @unsent.extend("{text}\r")
+      @input.add_line(text)
       @folder.expect_reply(now)
     }
     :open(number) => @open(number)
@@ -295,35 +276,22 @@ fn Session.echo(edit self, typed: Str) {
 }
 
 pub fn Session.mark_sent(edit self, size: Size) {
-  claim @sent + @unsent == old @sent + old @unsent
+  claim @input.sent + @input.unsent == old @input.sent + old @input.unsent
 
-  if @unsent[..size].last() is some(byte) { @is_mid_line = not ends_entry(byte) }
-  @sent = proof_only(@sent + @unsent[..size])
-  @unsent.remove_range(0, size)
+  @input.mark_sent(size)
 }
 
-// As at a terminal, a signal key drops what was typed ahead of it, except for other such keys and
-// the rest of a line that the service has part of. If no signal could be sent, the service gets the
-// key itself.
+// `was_signaled` is false if the service has to be sent the key itself.
 pub fn Session.press_signal_key(edit self, key: SignalKey, was_signaled: Bool, now: MonotonicTime) {
-  // No Ctrl-C is lost, whether it's this key or one that's still waiting to be sent.
-  claim @unsent.count_of(0x03)
-    == (old @unsent).count_of(0x03) + Int(key is :interrupt and not was_signaled)
-
-  // It doesn't wait behind anything else that was typed.
-  claim every byte in @unsent[@owed_input().size..] { byte == 0x03 or byte == 0x1c }
+  claim input_queue.puts_signal_keys_first(old @input, @input, key, was_signaled)
 
   @echo("{@editor.text()}{key.echo}")
   @editor = tui.Editor.new(@editor.history)
-  owed = if @is_mid_line and @unsent.find_where(ends_entry) is some(end) { end + 1 } else { 0 }
-  kept = concat([@unsent[..owed], @unsent[owed..].filter(is_signal_key)])
-  dropped = @unsent.size - kept.size
+  dropped = @input.press_signal_key(key, was_signaled)
   if dropped > 0 {
     @note("dropped {dropped.with_noun("byte", "bytes")} of unsent input")
   }
 
-  @unsent = kept
-  if not was_signaled { @unsent.push(key.byte) }
   @folder.expect_reply(now)
 }
 

@@ -40,7 +40,7 @@ test "a half-typed command outlasts a flood, and whatever else is printed" (nois
   desk.session.receive(concat(["\x1b[2J\x1b[H\x1b[?1049h", noise, "\n", noise]), desk.now)
   expect desk.look().lines().get(15) == "> status"
   expect desk.pane.frame(0).cursor == (7, 15)
-  expect desk.session.unsent.is_empty()
+  expect desk.session.input.unsent.is_empty()
 }
 
 test "the end of a long prompt is on the screen" {
@@ -63,18 +63,18 @@ test "the service can't reach the terminal with an 8-bit control character" {
 test "Enter sends the line, Up brings it back, and Ctrl-D ends the input" {
   var desk = Desk.new()
   desk.type_keys("a\tb\r\x1b[A\x04!\n\x04")
-  expect desk.session.unsent == "a\tb\ra\tb!\r\x04".bytes
+  expect desk.session.input.unsent == "a\tb\ra\tb!\r\x04".bytes
   expect desk.look().starts_with("> a     b\n> a     b!\n")
 }
 
 test "Ctrl-C drops what was typed ahead, and is sent itself if it wasn't a signal" {
   var desk = Desk.new()
   desk.type_keys("one\rtwo\x03")
-  expect desk.session.unsent.is_empty()
+  expect desk.session.input.unsent.is_empty()
   expect desk.look().starts_with("> one\n> two^C\nflood: dropped 4 bytes of unsent input\n")
 
   desk.session.press_signal_key(:interrupt, false, desk.now)
-  expect desk.session.unsent == [3]
+  expect desk.session.input.unsent == [3]
 }
 
 test "Ctrl-C doesn't cut a line that the service has part of" {
@@ -82,7 +82,7 @@ test "Ctrl-C doesn't cut a line that the service has part of" {
   desk.type_keys("cancel parcel PK100000\rcancel parcel PK100001\r")
   desk.session.mark_sent("cancel parcel PK100".size)
   desk.type_keys("\x03status\r")
-  expect desk.session.unsent == "000\rstatus\r".bytes
+  expect desk.session.input.unsent == "000\rstatus\r".bytes
   expect desk.look().contains("dropped 23 bytes")
 }
 
@@ -106,7 +106,7 @@ test "each line arrives whole and in order, or else is counted as dropped" (
       }
       :signal(key, was_signaled) => desk.session.press_signal_key(key, was_signaled, desk.now)
       :read(size) => {
-        taken = copy desk.session.unsent.first_items(Int(size) % 16)
+        taken = copy desk.session.input.unsent.first_items(Int(size) % 16)
         got.extend(taken)
         desk.session.mark_sent(taken.size)
       }
@@ -114,7 +114,7 @@ test "each line arrives whole and in order, or else is counted as dropped" (
   }
 
   // Signal keys may come between the lines, but not inside one.
-  var rest = concat([got, desk.session.unsent]).utf8_lossy(), missing = 0
+  var rest = concat([got, desk.session.input.unsent]).utf8_lossy(), missing = 0
   for entry in typed {
     rest = rest[rest.skip(0, signal_keys)..]
     if rest.starts_with(entry) { rest = rest[entry.size..] } else { missing += entry.size }
@@ -130,7 +130,7 @@ test "a service that reads signal keys for itself gets both of two quick ones" {
   second = each(SignalKey.all)
   desk.session.press_signal_key(:interrupt, false, desk.now)
   desk.session.press_signal_key(second, false, desk.now)
-  expect desk.session.unsent == [3, second.byte]
+  expect desk.session.input.unsent == [3, second.byte]
   expect not desk.look().contains("dropped")
 }
 
@@ -147,9 +147,9 @@ test "Enter and Ctrl-C each give the service a second to reply in full" {
 test "a line that the terminal would cut short isn't sent" {
   var desk = Desk.new()
   desk.type_keys("x".repeat(4096) + "\r")
-  expect desk.session.unsent.is_empty() and desk.look().contains("only 4,095 bytes")
+  expect desk.session.input.unsent.is_empty() and desk.look().contains("only 4,095 bytes")
   desk.type_keys("\x7f\r")
-  expect desk.session.unsent.size == 4096
+  expect desk.session.input.unsent.size == 4096
 }
 
 test "a followed parcel's lines are shown, even with colors in its number" {
@@ -164,7 +164,7 @@ test "a followed parcel's lines are shown, even with colors in its number" {
   desk.type_keys(each(":unfollow PK1150\r", ":unfollow\r"))
   desk.flood(1100, 1200)
   expect desk.look().contains("301 received = 11 shown + 290 folded | :help")
-  expect desk.session.unsent.is_empty()
+  expect desk.session.input.unsent.is_empty()
 }
 
 test "the relay answers its own commands, and the service gets none of them" {
@@ -182,7 +182,7 @@ test "the relay answers its own commands, and the service gets none of them" {
     (":fallow PK1\r", "flood: there's no command :fallow"),
   )
   desk.type_keys(keys)
-  expect desk.look().contains(answer) and desk.session.unsent.is_empty()
+  expect desk.look().contains(answer) and desk.session.input.unsent.is_empty()
 }
 
 test "an open counter holds still, pages back, catches up and closes" {
@@ -316,7 +316,7 @@ test "an unmuted word keeps its counter, and muting it again resumes that" {
   expect desk.look().contains("PRINTER\nWARN label printer 1 is low on paper\n> :m Printer\n\n")
   expect desk.look()
     .contains("\n\n #1          6           muted: printer\n 8 received = 2 shown + 6 folded")
-  expect desk.session.unsent.is_empty()
+  expect desk.session.input.unsent.is_empty()
 }
 
 test "a muted word matches as in a search, and doesn't hide a long line" {
