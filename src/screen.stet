@@ -38,6 +38,10 @@ pub fn Screen.resize(edit self, size: (Int, Int)) {
   @display.resize(size)
 }
 
+// Has the next frame erase the footer and draw all of it again, in case another program has written
+// over it. A resize does just that, even to the same size.
+pub fn Screen.repaint(edit self) { @resize((@columns, @rows)) }
+
 pub fn Screen.print(edit self, take row: Row) {
   claim @waiting == old @waiting + [row]
 

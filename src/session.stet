@@ -1,8 +1,10 @@
 // All that the engineer sees, as one value. It uses no ports: relay.stet feeds it and draws it.
 
+part session/submitting
+
 import colors
 import extra/tui
-import ./commands
+import ./commands { Request }
 import ./dashboard { Rates }
 import ./folding { Folder }
 import ./input_queue { InputQueue }
@@ -105,104 +107,33 @@ table style_for(reason: folding.Reason) -> tui.Style {
   :followed     => tui.Style { color: :yellow, bold: true }
 }
 
+// The claims about commands are here and not on `submit`, so that they cover every key, and all
+// that it does.
 pub fn Session.press(edit self, event: tui.Event, now: MonotonicTime) {
-  // :follow follows its parcel, and a parcel is only dropped by an :unfollow of it, or of all.
-  claim every commands.parse returned request {
-    if request is :follow(parcel) { @folder.follows(parcel) }
-  }
+  claim every commands.parse returned request { was_carried_out(request, old self, self) }
 
+  // Only a command that names it drops a parcel, or mutes or unmutes a word.
   claim every parcel: Text {
     if (old @folder).follows(parcel) and not @folder.follows(parcel) {
-      any commands.parse returned :unfollow(named) {
-        if named is some(name) { folding.is_same_parcel(name, parcel) }
-      }
+      any commands.parse returned request { unfollows(request, parcel) }
     }
   }
 
-  // :search and :follow cover just the lines that have ended by now.
-  claim every commands.parse returned request {
-    match request {
-      :search(words) => @is_searching_so_far(words)
-      :follow(parcel) => @is_searching_so_far([parcel])
-      else => true
-    }
-  }
-
-  // A search changes no total or counter, and sends nothing to the service.
-  claim every commands.parse returned request {
-    if request is :search(_) {
-      identical(@folder, old @folder) and @input.unsent == old @input.unsent
-    }
-  }
-
-  // :mute and :unmute do as they say, leave the earlier lines alone, and send nothing either.
-  claim every commands.parse returned request {
-    if request is :mute(word) | :unmute(word) {
-      @folder.is_muted(word) == (request is :mute(_))
-        and folding.has_same_past(old @folder, @folder)
-        and @input.unsent == old @input.unsent
-    }
-  }
-
-  // Nothing else mutes a word or unmutes it.
   claim every word: Text {
     if @folder.is_muted(word) != (old @folder).is_muted(word) {
-      any commands.parse returned request {
-        request is :mute(named) | :unmute(named) and named.lower_ascii() == word.lower_ascii()
-      }
+      any commands.parse returned request { mutes_or_unmutes(request, word) }
     }
   }
 
   match event {
     :key(:enter, _) | :key(:char('j'), :ctrl) => @submit(now)
     :key(:char('d'), :ctrl) if @editor.text().is_empty() => @input.add_end_of_input()
-    :key(:char('l'), :ctrl) => @screen.resize((@screen.columns, @screen.rows))
+    :key(:char('l'), :ctrl) => @screen.repaint()
     :key(:escape, _) => @viewer = none
     :key(:page_up, _) => @page_up()
     :key(:page_down, _) => @page_down()
     :key(:tab, :plain) => _ = @editor.handle_event(:paste("\t"))
     else => _ = @editor.handle_event(event)
-  }
-}
-
-spec fn Session.is_searching_so_far(self, words: [Text]) -> Bool {
-  @viewer is some(viewer)
-    and viewer.subject is :search(query, _)
-    and query.words == words
-    and query.covered == @splitter.output.count_of('\n')
-}
-
-fn Session.submit(edit self, now: MonotonicTime) {
-  if @editor.text().size > max_typed_bytes {
-    return @note("a terminal takes only {max_typed_bytes.with_commas()} bytes in a line")
-  }
-
-  line = @editor.submit()
-  @echo(line)
-  request = commands.parse(line) catch mistake { return @note(mistake.advice) }
-  match request {
-    :send(text) => {
-      @input.add_line(text)
-      @folder.expect_reply(now)
-    }
-    :open(number) => @open(number)
-    :search(words) => @search(words)
-    :follow(parcel) => {
-      @folder.follow(parcel)
-      @search([parcel])
-    }
-    :unfollow(some(parcel)) => if not @folder.unfollow(parcel) {
-      @note("{parcel} isn't being followed")
-    }
-    :unfollow(none) => @folder.unfollow_all()
-    :mute(word) => @folder.mute(word, now)
-    :unmute(word) => if not @folder.unmute(word) { @note("{word} isn't muted") }
-    :counters => {
-      if @folder.counters.is_empty() { @note("nothing has been folded yet") }
-      @list_counters()
-    }
-    :quit => @quit()
-    :help => for help_line in commands.help() { @note(help_line) }
   }
 }
 
