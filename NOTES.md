@@ -18,7 +18,7 @@
 ## Other rules
 
 Folding:
-- A line fits a template if it has as many words, the same `label=` words, and the same word in at least half of the places. A place that has ever varied counts as different, and one where both have a digit isn't compared. A word with a digit is never a label.
+- A line fits a template if it has as many words, the same keys (words that end in `=`), and the same word in at least half of the places. A place that has ever varied counts as different, and one where both have a digit isn't compared. A word with a digit is never a key.
 - Of the templates that a line fits, those with counters come first, then the one that agrees in most places, and then the earliest.
 - Something is common once it has been seen three times with no gap of over 10 s, and until there is one.
 - A line with no muted word is folded only if its template is common, and so is each of its words in its place.

@@ -96,7 +96,7 @@ again resumes it. Both commands ignore ASCII case.
   made folding three or four times slower.
 - Muting hides nothing if each line is a new template, as with `heartbeat` and two random names. On a short
   screen, busy counters may leave a muted word's only in `:counters`.
-- A base64 value that ends in `=` and has no digit is taken for a label, so its line is shown as new.
+- A base64 value that ends in `=` and has no digit is taken for a key, so its line is shown as new.
 - A progress line that uses only carriage returns is one long line, and is never folded.
 - Quick resizes, as in dragging a tmux window, can erase shown lines from the screen. The log has them.
 - The service doesn't inherit open files, so `flood cat <(echo config)` and `3<file` don't work.
@@ -153,7 +153,7 @@ stalled terminal isn't taken for lost, and that a frame's bytes put those lines 
 Whether a line that fits a template is rare or common is only tested. So only tests keep a first
 `status=FAILED` visible in a flood of `status=ok`, even if that word has never varied, or `FIRE(belt3)`
 among `scanned(PK7@York)`. NOTES.md says when such a line is folded, or a reply is. It's also only tested
-how a line is split into words, labels and numbers, and which template wins when several fit. Random
+how a line is split into words, keys and numbers, and which template wins when several fit. Random
 sessions of look-alike messages compare folding with a plain model.
 
 **Labels.** It's proved that a template records the words of each line that its counter folds, that nothing

@@ -1,5 +1,6 @@
 // A template is the shape of a repeated message. It learns which of its words vary, and which
-// values are usual in each place, so that an odd value stands out in an ordinary message.
+// values are common in each place, so that an odd value stands out in an ordinary message. Its
+// label is the text that its counter is drawn with.
 
 import ./words { Word }
 
@@ -16,15 +17,16 @@ const max_usual_words = 16
 // slowly to keep a list full.
 const new_starts_to_vary = 8
 
-// A place with more common values than this is written as *.
-const max_listed_values = 3
+// A label gives a place's listed values that have been common, and any others that the counter has
+// folded there. If that comes to more than this, the place is written as *.
+const max_label_values = 3
 
 pub type Template {
   slots: List<Slot>,
   streak: Streak,
   pub readonly last_seen: MonotonicTime,  // A muted line can move this on, but not the streak.
 }
-  // What a pattern has once had to cover, it always does.
+  // What a label has once had to cover, it always does.
   claim every method {
     every at: Int, text: Text {
       if (old self).covers(at, text) { @covers(at, text) }
@@ -42,7 +44,8 @@ type Slot {
   plain_words: Values = Values {},
 
   // What the counter's lines have had here. Unlike the lists above, it's never forgotten, but it
-  // stops growing once there's too much to list.
+  // stops growing once there's too much for a label. `first` has a flag in place of an entry, since
+  // most places never hold anything else, and would each need a list and a second copy of it.
   has_folded_first: Bool = false,
   others_folded: List<Text> = [],
 }
@@ -67,13 +70,13 @@ type Value { text: Text, streak: Streak, was_common: Bool = false }
 // A run of sightings with no quiet time between them.
 type Streak { count: Int, last: MonotonicTime }
 
-// To fit, a line needs as many words, the same labels, and agreement in at least half of the
+// To fit, a line needs as many words, the same keys, and agreement in at least half of the
 // places. Numbers aren't compared, or a timestamp would make any two short messages look alike.
 pub spec fn Template.fits(self, line: [Word]) -> Bool {
   line.size == @slots.size
     and 2 * @places_agreed(line, line.size) >= @places_compared(line, line.size)
     and (every at in 0..line.size {
-      if line[at].kind is :label or @slots[at].kind is :label { @slots[at].agrees(line[at]) }
+      if line[at].kind is :key or @slots[at].kind is :key { @slots[at].agrees(line[at]) }
     })
 }
 
@@ -101,13 +104,13 @@ pub spec fn Template.fixed_words_match(self, line: [Word]) -> Bool {
     and (every at in 0..line.size { @slots[at].has_varied or line[at].text == @slots[at].first })
 }
 
-// Whether the pattern has to have this text in that place, or else a *.
+// Whether the label has to have this text in that place, or else a *.
 pub spec fn Template.covers(self, at: Int, text: Str) -> Bool {
   @slots.get(at) is some(slot) and slot.covers(text)
 }
 
 spec fn Slot.covers(self, text: Str) -> Bool {
-  @others_folded.size > max_listed_values
+  @others_folded.size > max_label_values
     or if text == @first { @has_folded_first } else { @others_folded.has(text) }
 }
 
@@ -149,7 +152,7 @@ pub fn Template.agreement(self, line: [Word]) -> Int? {
     if word.kind is :number and slot.kind is :number { continue }
     if not slot.has_varied and word.text == slot.first {
       agreed += 1
-    } else if word.kind is :label or slot.kind is :label {
+    } else if word.kind is :key or slot.kind is :key {
       return none
     } else {
       differed += 1
@@ -185,7 +188,7 @@ pub fn Template.learn(edit self, line: [Word], now: MonotonicTime) {
   for at, word in line { @slots[at].learn(word, now) }
 }
 
-// Has the pattern cover this line from now on.
+// Has the label cover this line from now on.
 pub fn Template.note_folded(edit self, line: [Word]) {
   proved require @fixed_words_match(line)
   claim every at, word in line { @covers(at, word.text) }
@@ -201,39 +204,39 @@ pub fn Template.keep_fresh(edit self, now: MonotonicTime) { @last_seen = now }
 pub fn Template.size(self) -> Size { @slots.size }
 
 // The template as a person reads it, such as `scan * at {York|Leeds}`.
-pub fn Template.pattern(self) -> Text {
+pub fn Template.label(self) -> Text {
   if @slots.is_empty() { return "(a blank line)" }
-  var pattern = ""
+  var label = ""
   for slot in @slots {
-    if slot.follows_space and not pattern.is_empty() { pattern.push(' ') }
-    pattern.add(slot.pattern())
+    if slot.follows_space and not label.is_empty() { label.push(' ') }
+    label.add(slot.label())
   }
 
-  pattern
+  label
 }
 
-fn Slot.pattern(self) -> Text {
-  listed = @listed_values() else return "*"
-  if listed is [only] { only } else { "\{{listed.join("|")}}" }
+fn Slot.label(self) -> Text {
+  values = @label_values() else return "*"
+  if values is [only] { only } else { "\{{values.join("|")}}" }
 }
 
 // Returns none for a place that's written as *. Rare values are left out, since their lines were
 // shown and aren't in the counter.
-fn Slot.listed_values(self) -> List<Text>? {
-  claim if result is some(listed) {
+fn Slot.label_values(self) -> List<Text>? {
+  claim if result is some(values) {
     every text: Text {
-      if @covers(text) { listed.has(text) }
+      if @covers(text) { values.has(text) }
     }
   }
 
   if not @has_varied { return [@first] }
   if @numbers.last_overflow is not none or @plain_words.last_overflow is not none { return none }
-  values = @numbers.listed + @plain_words.listed
-  var listed = values.filter(value => value.was_common).map(value => value.text)
-  if listed.is_empty() or @others_folded.size > max_listed_values { return none }
-  if @has_folded_first { listed.push_unique(@first) }
-  for text in @others_folded { listed.push_unique(text) }
-  if listed.size > max_listed_values { none } else { listed }
+  listed = @numbers.listed + @plain_words.listed
+  var values = listed.filter(value => value.was_common).map(value => value.text)
+  if values.is_empty() or @others_folded.size > max_label_values { return none }
+  if @has_folded_first { values.push_unique(@first) }
+  for text in @others_folded { values.push_unique(text) }
+  if values.size > max_label_values { none } else { values }
 }
 
 fn Slot.note_folded(edit self, text: Str) {
@@ -241,7 +244,7 @@ fn Slot.note_folded(edit self, text: Str) {
 
   if text == @first {
     @has_folded_first = true
-  } else if @others_folded.size <= max_listed_values and not @others_folded.has(text) {
+  } else if @others_folded.size <= max_label_values and not @others_folded.has(text) {
     @others_folded.push(text)
   }
 }

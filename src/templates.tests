@@ -19,16 +19,16 @@ fn Template.knows(self, line: Str, after: Duration = 0s) -> Bool {
 
 fn name(n: Int) -> Text { "x".repeat(n + 1) }
 
-test "a pattern has a mark for each word that varied, and leaves out rare values" {
+test "a label has a mark for each word that varied, and leaves out rare values" {
   scans =
     List.filled_by(12, n => "v2 scan id=PK{n} at {if n % 2 == 0 { "York" } else { "Leeds" }} ok")
-  expect learned(scans + ["v2 scan id=PK1 at York LOST"]).pattern()
+  expect learned(scans + ["v2 scan id=PK1 at York LOST"]).label()
     == `v2 scan id=* at {York|Leeds} ok`
-  expect learned(List.filled_by(12, n => "login by {name(n % 4)}")).pattern() == "login by *"
-  expect learned([" "]).pattern() == "(a blank line)"
+  expect learned(List.filled_by(12, n => "login by {name(n % 4)}")).label() == "login by *"
+  expect learned([" "]).label() == "(a blank line)"
 }
 
-test "a line fits if it has the same labels and half of the words" {
+test "a line fits if it has the same keys and half of the words" {
   template = learned(["12:00:01 scan done at=York"])
   expect template.accepts("12:00:02 sort done at=Leeds")
   expect not template.accepts("12:00:01 sort failed at=Leeds")
@@ -82,7 +82,7 @@ test "rare words never become routine, however many there are in a day" {
 
 test "a time varies freely as soon as it changes" {
   template = learned(["[12:00:01] tick", "[12:00:01] tick", "[12:00:02] tick"])
-  expect template.knows("[12:00:03] tick") and template.pattern() == "* tick"
+  expect template.knows("[12:00:03] tick") and template.label() == "* tick"
 }
 
 test "any outline is common after 9 different ones, and no sooner" {

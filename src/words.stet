@@ -1,7 +1,7 @@
 // Splits a line into the words that templates are made of.
 
 pub type Kind =
-  | label   // It ends in =, and names the word after it.
+  | key     // It ends in =, and names the word after it.
   | number  // It has a digit in it, as an id, a time or an amount does.
   | plain
 
@@ -81,14 +81,14 @@ fn kind_of(text: Str) -> Kind {
   if text.find_in(digits) is not none {
     :number
   } else if text.ends_with("=") {
-    :label
+    :key
   } else {
     :plain
   }
 }
 
 expect split("  12:30:05 scan\tdepot=York ").map(word => (word.text, word.kind))
-  == [("12:30:05", :number), ("scan", :plain), ("depot=", :label), ("York", :plain)]
+  == [("12:30:05", :number), ("scan", :plain), ("depot=", :key), ("York", :plain)]
 
 expect split(`{"at":"York","kg":2}`).map(word => word.text) == [`{"at":`, `"York",`, `"kg":`, "2}"]
 expect split("PK1,York|1,200;ok").map(word => word.text) == ["PK1,", "York|", "1,200;", "ok"]

@@ -20,7 +20,7 @@ while not os.path.exists("signaled"):
 print("total", n)
 """
 FOLDED = "scan PK{n} at York"
-# No two of these have the same label, so every one is shown.
+# No two of these have the same key, so every one is shown.
 UNIQUE = "{str(n).translate(dict(zip(range(48, 58), range(97, 107))))}= x"
 
 

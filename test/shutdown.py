@@ -3,7 +3,7 @@
 import itertools, os, signal, termios, time
 from harness import Relay, python, wait_for
 
-# Every line has a label of its own, so the terminal has to take them all.
+# Every line has a key of its own, so the terminal has to take them all.
 SERVICE = """
 import signal, sys
 stops = []

@@ -24,7 +24,7 @@ fn Counter.add(edit self, line: Str, now: MonotonicTime) {
 
 pub fn Counter.label(self) -> Text {
   match @source {
-    :template(template) => template.pattern()
+    :template(template) => template.label()
     :mute(mute) => mute.label()
   }
 }
