@@ -8,10 +8,21 @@ import ./words { Word }
 pub const sightings_to_be_common = 3
 pub const quiet_time = 10s
 
-// A place lists this many different values, or just one time of day. It varies freely for as long
-// as it keeps holding others.
-const max_usual_numbers = 8
-const max_usual_words = 16
+// What a place keeps lists of. A list that's full forgets some of its quiet values, or a day's rare
+// ones would add up to a place where anything goes. If there's still no room for a value, that list
+// varies freely.
+table ValueKind | full_size: Size | forgets: Forgetting {
+  plain_word    | 16              | :all_quiet
+  number        | 8               | :outlasted
+  time_of_day   | 8               | :outlasted  // It joins the numbers, but only an empty list.
+  outline       | 8               | :outlasted
+  start         | 8               | :all_quiet
+}
+
+// A quiet value is outlasted if an earlier one or a plain word is still common in its place, as 200
+// or `ok` is after a 404. A serial number that moves on slowly isn't, so it does come to vary
+// freely.
+type Forgetting = all_quiet | outlasted
 
 // Starts also vary freely while this many of a place's last 32 were new. Random ids may come too
 // slowly to keep a list full.
@@ -257,18 +268,15 @@ fn Slot.is_common(self, word: Word, now: MonotonicTime) -> Bool {
   }
 }
 
-// Rare values are forgotten, or a day's worth would add up to a place where anything goes.
 fn Slot.learn(edit self, word: Word, now: MonotonicTime) {
   if word.text != @first { @has_varied = true }
-  if word.kind is :number {
-    @numbers.forget_outlasted_if_full(@plain_words, now)
-    @numbers.learn(word.text, now, if word.is_time() { 1 } else { max_usual_numbers })
-    if @shapes is none { @shapes = Box.of(Shapes {}) }
-    if edit @shapes is some(shapes) { shapes.learn(word, @plain_words, now) }
-  } else {
-    @plain_words.forget_quiet_if_full(now, max_usual_words)
-    @plain_words.learn(word.text, now, max_usual_words)
-  }
+  if word.kind is not :number { return @plain_words.learn(:plain_word, word.text, now) }
+
+  has_common_word = @plain_words.listed.any(value => value.streak.is_common(now))
+  kind: ValueKind = if word.is_time() { :time_of_day } else { :number }
+  @numbers.learn(kind, word.text, now, has_common_word)
+  if @shapes is none { @shapes = Box.of(Shapes {}) }
+  if edit @shapes is some(shapes) { shapes.learn(word, now, has_common_word) }
 }
 
 fn Shapes.is_common(self, number: Word, now: MonotonicTime) -> Bool {
@@ -276,15 +284,13 @@ fn Shapes.is_common(self, number: Word, now: MonotonicTime) -> Bool {
     and (@new_starts.count_ones() >= new_starts_to_vary or @starts.is_common(number.start(), now))
 }
 
-fn Shapes.learn(edit self, number: Word, plain_words: Values, now: MonotonicTime) {
-  @outlines.forget_outlasted_if_full(plain_words, now)
-  @outlines.learn(number.outline(), now, max_usual_numbers)
+fn Shapes.learn(edit self, number: Word, now: MonotonicTime, has_common_word: Bool) {
+  @outlines.learn(:outline, number.outline(), now, has_common_word)
 
   start = number.start()
   is_new = not @starts.listed.any(value => value.text == start and not value.streak.is_quiet(now))
   @new_starts = (@new_starts <<% 1) | u32(Int(is_new))
-  @starts.forget_quiet_if_full(now, max_usual_numbers)
-  @starts.learn(start, now, max_usual_numbers)
+  @starts.learn(:start, start, now)
 }
 
 fn Values.is_common(self, text: Str, now: MonotonicTime) -> Bool {
@@ -295,31 +301,39 @@ fn Values.varies_freely(self, now: MonotonicTime) -> Bool {
   @last_overflow is some(time) and now - time <= quiet_time
 }
 
-fn Values.learn(edit self, text: Str, now: MonotonicTime, max_values: Size) {
+// `has_common_word` is whether a plain word is common in this place, which can outlast a value.
+// This runs for every word, and inlining lets each caller's kind be worked out in advance.
+inline fn Values.learn(
+  edit self,
+  kind: ValueKind,
+  text: Str,
+  now: MonotonicTime,
+  has_common_word: Bool = false,
+) {
+  if @listed.size >= kind.full_size { @forget(kind.forgets, now, has_common_word) }
+  room = if kind is :time_of_day { 1 } else { kind.full_size }
   if @listed.find_where(value => value.text == text) is some(at) {
     edit value = @listed[at]
     value.streak.extend(now)
     if value.streak.is_common(now) { value.was_common = true }
-  } else if @listed.size < max_values {
+  } else if @listed.size < room {
     @listed.push(Value { text, streak: Streak.new(now) })
   } else {
     @last_overflow = now
   }
 }
 
-fn Values.forget_quiet_if_full(edit self, now: MonotonicTime, max_values: Size) {
-  if @listed.size == max_values { @listed.retain(value => not value.streak.is_quiet(now)) }
-}
-
-// A quiet number is forgotten only if an earlier one or a plain word is still common, as 200 or
-// `ok` is after a 404. So a serial number that moves on slowly does come to vary freely.
-fn Values.forget_outlasted_if_full(edit self, plain_words: Values, now: MonotonicTime) {
-  if @listed.size < max_usual_numbers { return }
-  var is_outlasted = plain_words.listed.any(value => value.streak.is_common(now))
-  @listed.retain(value => {
-    if value.streak.is_common(now) { is_outlasted = true }
-    not (is_outlasted and value.streak.is_quiet(now))
-  })
+fn Values.forget(edit self, which: Forgetting, now: MonotonicTime, has_common_word: Bool) {
+  match which {
+    :all_quiet => @listed.retain(value => not value.streak.is_quiet(now))
+    :outlasted => {
+      var is_outlasted = has_common_word
+      @listed.retain(value => {
+        if value.streak.is_common(now) { is_outlasted = true }
+        not (is_outlasted and value.streak.is_quiet(now))
+      })
+    }
+  }
 }
 
 fn Streak.new(now: MonotonicTime) -> Streak { Streak { count: 1, last: now } }
