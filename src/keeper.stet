@@ -10,8 +10,8 @@ import net
 import sockets
 import system
 import tasks
-import unix { Process, ProcessControl }
-import ./service { Exit }
+import unix { Process }
+import ./group { Exit, Group, reap_orphans }
 import ./stop_signals
 
 // A copy knows its role by the name that it was started under.
@@ -25,10 +25,15 @@ pub fn own_role() -> Role? {
   Role.all.first_where(role => role.process_name == name)
 }
 
-// Starts a copy in this role. If the command can't be run, the name of the cause is written to the
-// first pipe. The copies close that once it's running. A keeper has a second pipe, on which it says
-// when the command has ended.
-pub fn Role.start(self, command: [Text], pipes: [net.ConnId], options: exec.Start) -> exec.Child {
+// A copy inherits these pipes, which are numbered from 3 in the order that `Role.start` is given
+// them. If the command can't be run, the name of the cause is written to the report pipe, which the
+// copies close once it's running. Only a keeper has the second, on which it says that the command
+// has ended.
+const report_fd: Setting = "3"
+const end_notice_fd: Setting = "4"
+
+// Starts a copy in this role.
+fn Role.start(self, command: [Text], pipes: [net.ConnId], options: exec.Start) -> exec.Child {
   match exec.start("/proc/self/exe -- {exec.any_argument(command)}", exec.Start {
     ..options,
     input_permit: exec.any_input(),
@@ -41,9 +46,70 @@ pub fn Role.start(self, command: [Text], pipes: [net.ConnId], options: exec.Star
   }
 }
 
+// ---- In the relay ----
+
+pub type Keeper { pub readonly process: exec.Child, end_notice: net.Conn }
+
+pub type StartError = not_runnable | failed(system.FsError) | no_keeper(system.FsError)
+
+// This is as long as `exec.start` waits.
+const time_to_start = 30s
+
+// Returns once the command is running.
+pub fn Keeper.start(command: [Text], options: exec.Start) -> Keeper {
+  (report, report_writer) = new_pipe()
+  (end_notice, notice_writer) = new_pipe()
+  writers = [report_writer.id(), notice_writer.id()]
+  process = Role.keeper.start(command, writers, options) catch cause {
+    fail StartError.no_keeper(cause)
+  }
+
+  Net.close(report_writer)
+  Net.close(notice_writer)
+
+  // A signal mustn't end this wait, or a command that has just started would be killed outright.
+  name = tasks.uncanceled(time_to_start, () => report.next())
+    else return Keeper { process, end_notice }
+  cause = system.FsError.from_name(name.utf8_lossy()) else panic("a report is a cause's name")
+  fail if cause is :invalid { StartError.not_runnable } else { StartError.failed(cause) }
+}
+
+fn new_pipe() -> (net.Conn, net.Conn) {
+  match Exec.pipe() {
+    :ok(reading, writing) => (reading, writing)
+    :failed(cause) => fail StartError.no_keeper(cause)
+  }
+}
+
+// Returns true once the command has ended by itself, while the rest of its group may still be
+// running. Returns false if the keeper ends without saying so, or the wait is canceled.
+pub fn Keeper.wait_for_command(self) -> Bool {
+  (@end_notice.next() catch _ { return false }) is not none
+}
+
+// The keeper ends once the rest of the group has too, or has run out of time. Its exit code is the
+// one that a shell would report for the command. Returns none if the wait is canceled.
+pub fn Keeper.wait(self) -> Exit? {
+  match exec.wait_for_end(@process) {
+    :exited(code) => :exited(code)
+    :killed(signal) => :killed(signal)
+    :timed_out => none
+    :gone => panic("the keeper is waited for only until it ends")
+  }
+}
+
+// Has the keeper stop the command's group, and waits for it. The task mustn't be canceled.
+pub fn Keeper.stop_service(self) -> Exit {
+  _ = Exec.signal(@process, :term, false)
+  _ = Exec.signal(@process, :cont, false)  // It may have been paused along with the service.
+  @wait() else panic("nothing cancels this wait")
+}
+
+// ---- In the keeper and the launcher ----
+
 // This is a copy's main. It returns the code that a shell would report for the command.
 pub fn Role.run(self, program: Setting, arguments: [Text]) -> u8 {
-  :ok(report) = Exec.inherited("3") else panic("a copy is started with a pipe for its report")
+  :ok(report) = Exec.inherited(report_fd) else panic("a copy is started with a pipe for its report")
   match self {
     :keeper => keep([copy Str(program)] + arguments, report)
     :launcher => report_failure(report, launch(program, arguments))
@@ -68,7 +134,7 @@ fn launch(program: Setting, arguments: [Text]) -> system.FsError {
 
 // Runs the command until its group ends by itself, or until a signal asks for that to be stopped.
 fn keep(command: [Text], report: net.Conn) -> u8 {
-  :ok(end_notice) = Exec.inherited("4") else panic("a keeper is started with two pipes")
+  :ok(end_notice) = Exec.inherited(end_notice_fd) else panic("a keeper is started with two pipes")
   sockets.receive_signals(stop_signals.all + [:chld], signals => {
     // A process stays in its group until it's reaped, and init may never do that.
     if Exec.adopt_orphans() is :failed(cause) { return report_failure(report, cause) }
@@ -79,9 +145,9 @@ fn keep(command: [Text], report: net.Conn) -> u8 {
     }
 
     Net.close(report)
-    group = Group { id: Exec.pid(leader), leader }
+    group = Group.led_by(leader)
     (own_exit, was_told_to_stop) = tasks.cancel_when(
-      () => (group.wait_for_end(end_notice), tasks.is_canceled()),
+      () => (wait_for_service(group, end_notice), tasks.is_canceled()),
       () => {
         while signals.next() is some(:chld) { reap_orphans() }
       },
@@ -92,77 +158,10 @@ fn keep(command: [Text], report: net.Conn) -> u8 {
   })
 }
 
-fn reap_orphans() {
-  while Exec.reap() is :exited(_, _) | :killed(_, _) {}
-}
-
-// The command's process group, which may outlive the command.
-type Group { id: Int, leader: exec.Child }
-
-// Returns none if the wait is canceled.
-fn Group.wait_for_leader(self) -> Exit? {
-  loop {
-    match Exec.wait(@leader) {
-      :exited(code) => return :exited(code)
-      :killed(signal) => return :killed(signal)
-      // No shell is there to resume a command that has suspended itself.
-      :stopped(signal) => if signal == unix.SignalKind.tstp.number { @signal(:cont) }
-      :closed => panic("the command is waited for only until it ends")
-      :timed_out | :canceled | :malformed => return none
-    }
-  }
-}
-
-// How long the rest of the group may outlive the command, before the keeper's exit hangs up on it.
-const time_to_finish = 5s
-
-// Returns how the leader ended, or none if the wait is canceled before that.
-fn Group.wait_for_end(self, end_notice: net.Conn) -> Exit? {
-  exit = try @wait_for_leader()
+// Returns how the command ended, or none if the wait is canceled before that.
+fn wait_for_service(group: Group, end_notice: net.Conn) -> Exit? {
+  exit = try group.wait_for_leader()
   end_notice.add("ended") catch _ {}  // The relay has gone.
-  _ = tasks.limit_waits(time_to_finish, () => @wait_until_empty())
+  group.let_finish()
   exit
-}
-
-const time_to_stop = 5s
-
-// SIGKILL takes a moment, and doesn't reach another user's process at all.
-const time_to_die = 1s
-
-// Asks every process to stop, and kills those that haven't in time. Returns how the leader ended,
-// which is `earlier_exit` if it has already.
-fn Group.stop(self, earlier_exit: Exit?) -> Exit {
-  @signal(:term)
-  @signal(:cont)  // A paused process only sees SIGTERM once it's woken.
-  (timely_exit, is_empty) = tasks.limit_waits(
-    time_to_stop,
-    () => (earlier_exit else @wait_for_leader(), @wait_until_empty()),
-  )
-
-  if not is_empty { @signal(:kill) }
-  exit = timely_exit else @kill_leader()
-  _ = tasks.limit_waits(time_to_die, () => @wait_until_empty())
-  exit
-}
-
-// A signal to the group isn't enough, since the leader may have left it.
-fn Group.kill_leader(self) -> Exit {
-  _ = Exec.signal(@leader, :kill, false)
-  @wait_for_leader() else panic("nothing cancels this wait")
-}
-
-// It fails only if no process is left that this one may signal.
-fn Group.signal(self, signal: unix.SignalKind) { _ = ProcessControl.signal_group(@id, signal) }
-
-const empty_check_time = 20ms
-
-// Returns false if the wait is canceled.
-fn Group.wait_until_empty(self) -> Bool {
-  loop {
-    reap_orphans()
-
-    // Signal 0 can't be sent from here, so this asks by one that's ignored by default.
-    if ProcessControl.signal_group(@id, :urg) is :failed(:missing) { return true }
-    if tasks.sleep(empty_check_time) is not :woke { return false }
-  }
 }

@@ -3,9 +3,9 @@ import io
 import system
 import terminal
 import time
-import ./keeper
+import ./keeper { StartError }
 import ./relay
-import ./service { Service, StartError }
+import ./service { Service }
 import ./stop_signals
 import ./transcript { Transcript }
 

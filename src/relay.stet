@@ -7,10 +7,12 @@ import tasks
 import terminal
 import unix
 import extra/tui
+import ./group { Exit }
+import ./keeper { Keeper }
 import ./keyboard { Keyboard, SignalKey }
 import ./results { Query, Results }
 import ./search
-import ./service { Exit, Service }
+import ./service { Service }
 import ./session { Session }
 import ./transcript { Transcript }
 
@@ -19,7 +21,7 @@ const frame_time = 25ms
 // How long an idle screen goes between frames, which keeps its rates current.
 const idle_frame_time = 1s
 
-// How often a silent service is checked for having exited.
+// How often the read of a silent service stops to see whether the keeper has ended.
 const exit_check_time = 100ms
 
 // How soon input is offered again to a service that had no room for it.
@@ -46,9 +48,12 @@ const needs_drawing = tasks.Notify.new()
 const search_changed = tasks.Notify.new()
 const progressed = tasks.Notify.new()
 
-// The relay goes through these in order, though it may skip one. It's finishing when the command
-// has ended, and the rest of its group may not have.
-type Stage = running | finishing | exited | drained
+// The relay goes through these in order, though it may skip one.
+type Stage =
+  | running
+  | command_ended  // The rest of its group may still be running.
+  | keeper_ended   // The group has gone too, or has run out of time.
+  | drained        // All the output has been read.
 
 type State {
   session: Session,
@@ -108,12 +113,12 @@ pub fn run(
 
 fn run_tasks(service: Service, edit transcript: Transcript, screen: terminal.Screen) -> Exit {
   (_, exit, _) = tasks.cancel_when(
-    () => tasks.all(() => drain(service, edit transcript), () => supervise(service), paint),
+    () => tasks.all(() => drain(service, edit transcript), () => supervise(service.keeper), paint),
     () => _ = tasks.all(
       () => read_keys(service),
       () => send_input(service),
       () => track_size(service, screen),
-      () => if service.wait_for_command() { Relay.reach(:finishing) },
+      () => if service.keeper.wait_for_command() { Relay.reach(:command_ended) },
       run_searches,
     ),
   )
@@ -174,7 +179,7 @@ fn next_output(service: Service) -> (List<u8>, Bool) {
   }
 
   _ = progressed.wait_until(() => Relay.has_room())
-  if Relay.has_reached(:exited) { return (service.read_leftovers(), true) }
+  if Relay.has_reached(:keeper_ended) { return (service.read_leftovers(), true) }
   (service.read(exit_check_time), false)
 }
 
@@ -211,13 +216,13 @@ fn feed_session(output: [u8]) {
   }
 }
 
-fn supervise(service: Service) -> Exit {
+fn supervise(keeper: Keeper) -> Exit {
   own_exit = tasks.cancel_when(
-    () => service.wait(),
+    () => keeper.wait(),
     () => _ = progressed.wait_until(() => Relay.is_quitting()),
   )
-  exit = own_exit else service.stop()
-  Relay.reach(:exited)
+  exit = own_exit else keeper.stop_service()
+  Relay.reach(:keeper_ended)
   exit
 }
 
@@ -391,10 +396,10 @@ fn State.close(edit self, now: MonotonicTime) -> Text {
   @session.close(now)
 }
 
-// A service that's being stopped or is finishing has only a few seconds, so it mustn't spend them
-// waiting.
+// A service that's being stopped or has outlived its command has only a few seconds, so it mustn't
+// spend them waiting.
 fn State.has_room(self) -> Bool {
-  @session.has_room() or @session.is_quitting or @has_reached(:finishing)
+  @session.has_room() or @session.is_quitting or @has_reached(:command_ended)
 }
 
 fn State.is_stale(self) -> Bool { @has_changed }

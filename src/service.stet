@@ -1,18 +1,14 @@
-// The service, running on a pseudo-terminal of its own.
+// The service, running on a pseudo-terminal of its own. The command is the one process that the
+// user named, and the service is that and the rest of its process group. The keeper is no part of
+// it.
 
 import exec
 import net
-import system
 import tasks
 import unix { ProcessControl }
-import ./keeper { Role }
+import ./keeper { Keeper }
 
-// The child is the keeper, which ends with the command's exit code.
-pub type Service { child: exec.Child, terminal: net.ConnId, end_notice: net.Conn }
-
-pub type StartError = not_runnable | failed(system.FsError) | no_keeper(system.FsError)
-
-pub type Exit = exited(Int) | killed(Int)
+pub type Service { pub readonly keeper: Keeper, terminal: net.ConnId }
 
 // `size` is (columns, rows).
 pub fn Service.start(program: Setting, arguments: [Text], size: (Int, Int)) -> Service {
@@ -33,37 +29,9 @@ pub fn Service.start(program: Setting, arguments: [Text], size: (Int, Int)) -> S
     settings: [exec.EnvVar { name: "TERM", value: "dumb" }],  // It can't move the cursor.
   }
 
-  (child, end_notice) = start_keeper([copy Str(program)] + arguments, options)
-  terminal = Exec.stream(child, :input) else panic("the input is a terminal")
-  Service { child, terminal, end_notice }
-}
-
-// This is as long as `exec.start` waits.
-const time_to_start = 30s
-
-// Returns once the command is running, with the pipe on which the keeper says that it has ended.
-fn start_keeper(command: [Text], options: exec.Start) -> (exec.Child, net.Conn) {
-  (report, report_writer) = new_pipe()
-  (end_notice, notice_writer) = new_pipe()
-  writers = [report_writer.id(), notice_writer.id()]
-  child = Role.keeper.start(command, writers, options) catch cause {
-    fail StartError.no_keeper(cause)
-  }
-
-  Net.close(report_writer)
-  Net.close(notice_writer)
-
-  // A signal mustn't end this wait, or a command that has just started would be killed outright.
-  name = tasks.uncanceled(time_to_start, () => report.next()) else return (child, end_notice)
-  cause = system.FsError.from_name(name.utf8_lossy()) else panic("a report is a cause's name")
-  fail if cause is :invalid { StartError.not_runnable } else { StartError.failed(cause) }
-}
-
-fn new_pipe() -> (net.Conn, net.Conn) {
-  match Exec.pipe() {
-    :ok(reading, writing) => (reading, writing)
-    :failed(cause) => fail StartError.no_keeper(cause)
-  }
+  keeper = Keeper.start([copy Str(program)] + arguments, options)
+  terminal = Exec.stream(keeper.process, :input) else panic("the input is a terminal")
+  Service { keeper, terminal }
 }
 
 // A pseudo-terminal gives no more than this at a time.
@@ -83,8 +51,8 @@ pub fn Service.read(self, wait: Duration) -> List<u8> {
 // This is far more than a pseudo-terminal holds.
 const max_leftover_bytes = 1 << 20
 
-// Returns what the service left unread when it exited. It doesn't wait for the end of the output,
-// since a process that the service left running may keep the terminal open for good.
+// Returns what the service left unread when the keeper ended. It doesn't wait for the end of the
+// output, since a process that the service left running may keep the terminal open for good.
 pub fn Service.read_leftovers(self) -> List<u8> {
   var bytes = List<u8>()
   while bytes.size < max_leftover_bytes {
@@ -130,35 +98,4 @@ fn signal_for(key: u8, modes: exec.TerminalModes) -> unix.SignalKind? {
 pub fn Service.resize(self, size: (Int, Int)) {
   // It fails only if the service is gone.
   _ = Exec.resize(@terminal, rows: size.1, columns: size.0)
-}
-
-// Returns true once the command has ended by itself, while the rest of its group may still be
-// running. Returns false if the keeper ends without saying so, or the wait is canceled.
-pub fn Service.wait_for_command(self) -> Bool {
-  (@end_notice.next() catch _ { return false }) is not none
-}
-
-// Returns none if the wait is canceled.
-pub fn Service.wait(self) -> Exit? {
-  match exec.wait_for_end(@child) {
-    :exited(code) => :exited(code)
-    :killed(signal) => :killed(signal)
-    :timed_out => none
-    :gone => panic("the service is waited for only until it ends")
-  }
-}
-
-// Has the keeper stop the command's process group. The task mustn't be canceled.
-pub fn Service.stop(self) -> Exit {
-  _ = Exec.signal(@child, :term, false)
-  _ = Exec.signal(@child, :cont, false)  // It may have been paused along with the service.
-  @wait() else panic("nothing cancels this wait")
-}
-
-// The code that a shell would report.
-pub fn Exit.code(self) -> u8 {
-  match self {
-    :exited(code) => u8(code)
-    :killed(signal) => u8(128 + signal)
-  }
 }
