@@ -3,6 +3,10 @@
 
 import ./keyboard { SignalKey }
 
+// A Linux terminal handles this much unread input as it arrives, and silently cuts off a line
+// that's longer.
+pub const terminal_input_size = 4095
+
 const end_of_input: u8 = 0x04
 
 pub type InputQueue {

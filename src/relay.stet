@@ -8,6 +8,7 @@ import terminal
 import unix
 import extra/tui
 import ./group { Exit }
+import ./input_queue { terminal_input_size }
 import ./keeper { Keeper }
 import ./keyboard { Keyboard, SignalKey }
 import ./results { Query, Results }
@@ -26,11 +27,6 @@ const exit_check_time = 100ms
 
 // How soon input is offered again to a service that had no room for it.
 const resend_time = 20ms
-
-// A terminal handles this much unread input as it arrives, and would echo the rest only when the
-// service reads. So once that much has been sent, echo is also checked between writes.
-const terminal_input_size = 4095
-const echo_check_time = 100ms
 
 // How long a stalled terminal can hold up a relay that a signal has told to end.
 const abandoned_write_time = 1s
@@ -246,14 +242,19 @@ fn read_keys(service: Service) {
   }
 }
 
+const echo_check_time = 100ms
+
+// An echo can't be told from what the service prints, so it's turned off before each write. It's
+// left off, since the terminal may not have handled that input yet. What the terminal has no room
+// to handle would be echoed only when the service reads, so once that much has been sent, echo is
+// also turned off between writes.
 fn send_input(service: Service) {
   var total = 0
   while not tasks.is_canceled() {
     wait = if total > terminal_input_size { echo_check_time } else { forever }
-    if not needs_sending.wait_until(wait, () => not Relay.unsent().is_empty()) {
-      service.turn_off_echo()
-      continue
-    }
+    has_input = needs_sending.wait_until(wait, () => not Relay.unsent().is_empty())
+    service.turn_off_echo()
+    if not has_input { continue }
 
     size = service.write(Relay.unsent())
     Relay.mark_sent(size)

@@ -64,12 +64,9 @@ pub fn Service.read_leftovers(self) -> List<u8> {
 
 // Returns how many of the bytes the service had room for. It never waits.
 pub fn Service.write(self, bytes: [u8]) -> Size {
-  @turn_off_echo()
   if Net.write_some(@terminal, bytes) is :sent(size) { size } else { 0 }
 }
 
-// An echo can't be told from what the service prints. It isn't turned on again after a write, since
-// the terminal may not have handled that input yet.
 pub fn Service.turn_off_echo(self) {
   // Either call fails only if the service is gone.
   :ok(found) = Exec.modes(@terminal) else return

@@ -7,7 +7,7 @@ import extra/tui
 import ./commands { Request }
 import ./dashboard { Rates }
 import ./folding { Folder }
-import ./input_queue { InputQueue }
+import ./input_queue { InputQueue, terminal_input_size }
 import ./keyboard { SignalKey }
 import ./lines { Piece, Splitter }
 import ./results { Query, Results }
@@ -16,9 +16,6 @@ import ./viewer { Viewer }
 
 const max_counter_rows = 8
 const prompt = "> "
-
-// Linux silently cuts off a longer line that's typed at a terminal.
-const max_typed_bytes = 4095
 
 pub type Session {
   splitter: Splitter = Splitter.new(),

@@ -3,8 +3,8 @@
 part of session
 
 fn Session.submit(edit self, now: MonotonicTime) {
-  if @editor.text().size > max_typed_bytes {
-    return @note("a terminal takes only {max_typed_bytes.with_commas()} bytes in a line")
+  if @editor.text().size > terminal_input_size {
+    return @note("a terminal takes only {terminal_input_size.with_commas()} bytes in a line")
   }
 
   line = @editor.submit()
