@@ -2,6 +2,7 @@
 """Ctrl-C stays prompt when it's the relay itself that has too much to do."""
 import os, statistics, time
 from harness import Relay, python
+from samples import new_message, word
 
 # Prints `opening` once, and then `flood` for good. Another thread notes when each signal arrives.
 SERVICE = """
@@ -46,11 +47,7 @@ def check(name, opening, flood, typed_first=b"", muted=()):
     return relay.text()
 
 
-def word(n):
-    return str(n).translate(dict(zip(range(48, 58), range(97, 107))))
-
-
-messages = "".join(f"{word(n)}= x\n" * 4 for n in range(20_000))
+messages = "".join(f"{new_message(n)}\n" * 4 for n in range(20_000))
 assert "19994 more in :counters" in check("20,000 counters", messages, messages)
 check("20,000 counters, and the most lines that a read can hold", messages, "\n" * 4096)
 check("paging a counter of the longest lines", ("wörd " * 10_000 + "\n") * 210, "tick\n" * 100,

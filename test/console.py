@@ -8,20 +8,6 @@ TOKENS = re.compile(r"\x1b\[([ -?]*)([@-~])|([\r\n])|([^\x1b\r\n]+)")
 PAGE_UP, ESCAPE = b"\x1b[5~", b"\x1b"
 
 
-def scan(n):
-    status = "FAILED" if n > 10_000 and n % 5 == 0 else "ok"
-    return f"scan PK{100_000 + n % 1000} depot={'Leeds' if n % 2 else 'York'} status={status}"
-
-
-def write_scans(path, first, last):
-    with open(path, "w") as file:
-        file.writelines(scan(n) + "\n" for n in range(first, last + 1))
-
-
-def listing(numbers):
-    return [f"{n:,}: {scan(n)}" for n in numbers]
-
-
 class Console(Relay):
     def __init__(self, script):
         """The service runs this shell script, and then waits."""

@@ -1,6 +1,7 @@
 """Runs the built relay on a real pseudo-terminal."""
 import fcntl, os, pty, re, select, signal, struct, sys, termios, time
 
+HELPERS = os.path.dirname(os.path.abspath(__file__))
 ESCAPES = re.compile(rb"\x1b\[[ -?]*[@-~]|\x1b\][^\x07\x1b]*(\x07|\x1b\\)")
 
 
@@ -47,7 +48,9 @@ class Relay:
         if self.pid == 0:
             fcntl.ioctl(0, termios.TIOCSWINSZ, struct.pack("4H", 24, 100, 0, 0))
             program = os.environ["PROGRAM"]
-            os.execve(program, [program, *options, *command], {**os.environ, "TERM": "xterm"})
+            # A service that's in Python can import these helpers too.
+            variables = {**os.environ, "TERM": "xterm", "PYTHONPATH": HELPERS}
+            os.execve(program, [program, *options, *command], variables)
 
     def __enter__(self):
         return self

@@ -6,6 +6,7 @@ from harness import Relay, python, wait_for
 # One thread floods, and never reads its input. The other notes when the signal arrives.
 SERVICE = """
 import os, signal, threading, time
+from samples import new_message
 signal.pthread_sigmask(signal.SIG_BLOCK, [signal.SIGINT])
 def listen():
     signal.sigwait([signal.SIGINT])
@@ -20,8 +21,7 @@ while not os.path.exists("signaled"):
 print("total", n)
 """
 FOLDED = "scan PK{n} at York"
-# No two of these have the same key, so every one is shown.
-UNIQUE = "{str(n).translate(dict(zip(range(48, 58), range(97, 107))))}= x"
+UNIQUE = "{new_message(n)}"
 
 
 def is_log_still():

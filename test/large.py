@@ -2,10 +2,7 @@
 """Large and odd output is counted and logged exactly, in bounded memory."""
 import random, re, time
 from harness import Relay
-
-
-def word(n):
-    return str(n).translate(dict(zip(range(48, 58), range(97, 107))))
+from samples import new_message, word
 
 
 def check(name, pieces, typed=b""):
@@ -44,4 +41,4 @@ _, drawn = check("a line that never ends", [b"x" * 10_000_000])
 assert sum(len(part) for part in re.findall("x{1000,}", drawn)) == 10_000_000
 check("the widest lines", (b"a " * (32_768 - n) + b"\n" for n in range(100)))
 check("binary data", [random.randbytes(3_000_000)])
-check("thousands of counters", (f"{word(n)}= x\n".encode() * 5 for n in range(5000)))
+check("thousands of counters", (f"{new_message(n)}\n".encode() * 5 for n in range(5000)))

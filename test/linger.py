@@ -4,6 +4,7 @@ import random, sys, time
 from pathlib import Path
 from harness import Relay, kill_if_running, state_of, wait_for
 from launches import LAUNCHES, STOPS, TOO_LONG
+from samples import print_new_messages
 
 
 def expect_end(relay, code, seconds, slack=2):
@@ -131,6 +132,6 @@ with Relay(["sh", "-c", "sleep 30 & echo $!; exit 3"]) as relay:
     assert not kill_if_running(int(relay.log()))
 
 # They don't spend their 5 s waiting for a terminal that's behind. Every line here is shown.
-with Relay(["sh", "-c", "(seq 30000 | tr 0-9 a-j | sed 's/$/=/'; echo FATAL) & exit 1"]) as relay:
+with Relay(["sh", "-c", f"({print_new_messages(30_000)}; echo FATAL) & exit 1"]) as relay:
     wait_for(lambda: Path("log").exists() and relay.log().endswith(b"FATAL\n"), "the last words", seconds=10)
     assert relay.finish() == 1 and relay.totals() == (30_001, 30_001, 0)

@@ -1,7 +1,8 @@
 #!/usr/bin/env python3
 """A long search is quicker than the folding was, takes little memory, and holds nothing up."""
 import itertools, os, statistics, string, sys, time
-from console import ESCAPE, PAGE_UP, Console, listing, scan, write_scans
+from console import ESCAPE, PAGE_UP, Console
+from samples import listing, scan, write_scans
 
 # Prints the output, notes when each signal arrives, and repeats what's typed.
 with open("service.py", "w") as file:

@@ -1,6 +1,7 @@
 #!/usr/bin/env python3
 """A word is muted in the middle of a flood, and its lines are still logged and found."""
-from console import Console, listing, write_scans
+from console import Console
+from samples import listing, write_scans
 
 write_scans("first", 1, 10_000)
 write_scans("second", 10_001, 20_000)

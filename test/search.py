@@ -1,7 +1,8 @@
 #!/usr/bin/env python3
 """Searches find just this run's lines, whatever else happens to the log."""
 import os, re, sys, time
-from console import Console, listing, write_scans
+from console import Console
+from samples import listing, write_scans
 
 write_scans("first", 1, 10_000)
 write_scans("second", 10_001, 20_000)

@@ -3,15 +3,16 @@
 import itertools, os, signal, termios, time
 from harness import Relay, python, wait_for
 
-# Every line has a key of its own, so the terminal has to take them all.
+# Every line is shown, so the terminal has to take them all.
 SERVICE = """
 import signal, sys
+from samples import new_message
 stops = []
 signal.signal(signal.SIGTERM, lambda *_: stops.append(1))
 open("ready", "w").close()
 n, last_lines = 0, int(sys.argv[1])
 while not stops or (last_lines := last_lines - 1) >= 0:
-    print(str(n).translate(dict(zip(range(48, 58), range(97, 107)))) + "= x")
+    print(new_message(n))
     n += 1
 print("total", n)
 """

@@ -2,6 +2,7 @@
 """A signal that would end any program stops the relay cleanly, and the others don't stop it."""
 import os, resource, signal, subprocess, time
 from harness import Relay, state_of, wait_for
+from samples import print_new_messages
 
 resource.setrlimit(resource.RLIMIT_CORE, (0, 0))
 
@@ -44,7 +45,7 @@ for number in [signal.SIGTERM, signal.SIGUSR1]:
         assert relay.finish() == -number and relay.log().endswith(b"saved\n"), (number, relay.log())
 
     # If its terminal is never read again, the relay still ends, within 15 s and 5 more for Stet's exit.
-    with Relay(service("seq 1000000 | tr 0-9 a-j | sed 's/$/=/'")) as relay:
+    with Relay(service(print_new_messages(1_000_000))) as relay:
         relay.expect("ready")
         time.sleep(1)
         os.kill(relay.pid, number)
