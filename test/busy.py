@@ -1,18 +1,14 @@
 #!/usr/bin/env python3
 """Ctrl-C stays prompt when it's the relay itself that has too much to do."""
-import os, statistics, time
+import statistics
 from harness import Relay, python
+from interrupts import time_interrupt
 from samples import new_message, word
 
-# Prints `opening` once, and then `flood` for good. Another thread notes when each signal arrives.
+# Prints `opening` once, and then `flood` for good.
 SERVICE = """
-import os, signal, sys, threading, time
-signal.pthread_sigmask(signal.SIG_BLOCK, [signal.SIGINT])
-def listen():
-    while signal.sigwait([signal.SIGINT]):
-        with open("time", "w") as file: file.write(str(time.monotonic()))
-        os.rename("time", "signaled")
-threading.Thread(target=listen, daemon=True).start()
+from interrupts import note_interrupts
+note_interrupts()
 print(open("opening").read() + "here comes the flood", flush=True)
 flood = open("flood").read()
 while True:
@@ -32,13 +28,8 @@ def check(name, opening, flood, typed_first=b"", muted=()):
             relay.type("".join(f":m {each}\r" for each in muted).encode())
             relay.read_until(lambda: f":m {muted[-1]}".encode() in relay.output, "the last :mute", seconds=120)
         for n in range(9):
-            pause_ends = time.monotonic() + 0.2 + 0.013 * n  # It mustn't keep step with the frames.
-            relay.read_until(lambda: time.monotonic() > pause_ends, "a pause")
-            pressed = time.monotonic()
-            relay.type(typed_first + b"\x03")
-            relay.read_until(lambda: os.path.exists("signaled"), "the signal")
-            delays.append(float(open("signaled").read()) - pressed)
-            os.remove("signaled")
+            relay.pass_time(0.2 + 0.013 * n)  # It mustn't keep step with the frames.
+            delays.append(time_interrupt(relay, typed_first))
 
     # The median has the tighter limit, since a busy machine can delay any one press.
     median = statistics.median(delays)

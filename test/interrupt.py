@@ -2,20 +2,16 @@
 """Ctrl-C reaches the service promptly in the worst cases, and costs the log nothing."""
 import os, time
 from harness import Relay, python, wait_for
+from interrupts import time_interrupt
 
-# One thread floods, and never reads its input. The other notes when the signal arrives.
+# Floods until it's interrupted, and never reads its input.
 SERVICE = """
-import os, signal, threading, time
+from interrupts import note_interrupts, was_interrupted
 from samples import new_message
-signal.pthread_sigmask(signal.SIG_BLOCK, [signal.SIGINT])
-def listen():
-    signal.sigwait([signal.SIGINT])
-    with open("time", "w") as file: file.write(str(time.monotonic()))
-    os.rename("time", "signaled")
-threading.Thread(target=listen).start()
+note_interrupts()
 open("ready", "w").close()
 n = 0
-while not os.path.exists("signaled"):
+while not was_interrupted():
     print("".join(f"{LINE}\\n" for n in range(n, n + 100)), end="", flush=True)
     n += 100
 print("total", n)
@@ -34,16 +30,13 @@ def check(name, line, is_terminal_stalled=False, typed_ahead=b""):
     with Relay(python(SERVICE.replace("{LINE}", line))) as relay:
         relay.read_until(lambda: os.path.exists("ready"), "the service")
         relay.type(typed_ahead)
-        wait = wait_for if is_terminal_stalled else relay.read_until
-        flood_ends = time.monotonic() + 2
-        wait(lambda: time.monotonic() > flood_ends, "the flood")
         if is_terminal_stalled:  # The service is kept waiting, so that lines don't pile up.
+            time.sleep(2)
             wait_for(is_log_still, "the output to be held", seconds=10)
+        else:
+            relay.pass_time(2)
 
-        pressed = time.monotonic()
-        relay.type(b"\x03")
-        wait(lambda: os.path.exists("signaled"), "the signal")
-        delay = float(open("signaled").read()) - pressed
+        delay = time_interrupt(relay, is_terminal_stalled=is_terminal_stalled)
         assert relay.finish() == 0
 
         *lines, last = relay.log().splitlines()

@@ -2,16 +2,15 @@
 """A long search is quicker than the folding was, takes little memory, and holds nothing up."""
 import itertools, os, statistics, string, sys, time
 from console import ESCAPE, PAGE_UP, Console
+from interrupts import time_interrupt
 from samples import listing, scan, write_scans
 
 # Prints the output, notes when each signal arrives, and repeats what's typed.
 with open("service.py", "w") as file:
     file.write("""
-import os, shutil, signal, sys, time
-def note(*_):
-    with open("time", "w") as file: file.write(str(time.monotonic()))
-    os.rename("time", "signaled")
-signal.signal(signal.SIGINT, note)
+import shutil, sys
+from interrupts import note_interrupts
+note_interrupts()
 shutil.copyfileobj(open("output", "rb"), sys.stdout.buffer)
 sys.stdout.flush()
 for line in sys.stdin: print("got", line, end="")
@@ -33,11 +32,7 @@ def check_interrupts(console, name, words):
     delays = []
     for _ in range(5):
         start_search(console, words)
-        pressed = time.monotonic()
-        console.type(b"\x03")
-        console.read_until(lambda: os.path.exists("signaled"), "the signal")
-        delays.append(float(open("signaled").read()) - pressed)
-        os.remove("signaled")
+        delays.append(time_interrupt(console))
         abandon(console)
 
     # The median has the tighter limit, since a busy machine can delay any one press.
@@ -75,8 +70,7 @@ with Console(SERVICE) as console:
     console.expect_row("... 4,999,000 more ...")
 
     check_interrupts(console, "5,000,000 scans", "scan")
-    long_after = time.monotonic() + 2 * search_time
-    console.read_until(lambda: time.monotonic() > long_after, "any late results")
+    console.pass_time(2 * search_time)  # Any late results would have come by then.
     assert console.find_row(title) is None
 
     start_search(console, "scan")

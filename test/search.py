@@ -1,6 +1,6 @@
 #!/usr/bin/env python3
 """Searches find just this run's lines, whatever else happens to the log."""
-import os, re, sys, time
+import os, re, sys
 from console import Console
 from samples import listing, write_scans
 
@@ -70,8 +70,7 @@ with Console("cat long") as console:
 # 200,000 scans come at 20,000 a second.
 write_scans("scans", 1, 200_000)
 with Console("split -l 500 scans part; for part in part*; do cat $part; sleep 0.025; done") as console:
-    halfway = time.monotonic() + 5
-    console.read_until(lambda: time.monotonic() > halfway, "half of the scans")
+    console.pass_time(5)  # That's half of them.
     console.type(b":follow PK100042\r")
     console.expect_row("200,000 received", seconds=90)
     def title():
