@@ -108,6 +108,13 @@ class Relay:
             self.read_until(lambda: not self.read(), "the relay to end", seconds=100)
         return self.wait()
 
+    def expect_end(self, code, seconds, slack=2):
+        """Reads to the end, which has to come that many seconds after this call."""
+        started = time.monotonic()
+        ended_with = self.finish()
+        took = time.monotonic() - started
+        assert ended_with == code and seconds - 0.5 < took < seconds + slack, (ended_with, took)
+
     def has_restored_modes(self):
         """Whether the terminal has the modes that it began with, which are any new terminal's."""
         master, other = pty.openpty()

@@ -3,21 +3,12 @@
 import random, sys, time
 from pathlib import Path
 from harness import Relay, kill_if_running, state_of, wait_for
-from launches import LAUNCHES, STOPS, TOO_LONG
 from samples import print_new_messages
-
-
-def expect_end(relay, code, seconds, slack=2):
-    """The seconds count from this call."""
-    started = time.monotonic()
-    ended_with = relay.finish()
-    took = time.monotonic() - started
-    assert ended_with == code and seconds - 0.5 < took < seconds + slack, (ended_with, took)
-
+from stops import LAUNCHES, QUIT, STOPS, TOO_LONG
 
 for _ in range(10):
     with Relay(["bash", "-c", 'exec > >(tee copy) 2>&1; echo starting; echo "FATAL bad config"; exit 1']) as relay:
-        expect_end(relay, 1, seconds=0, slack=1)
+        relay.expect_end(1, seconds=0, slack=1)
         assert relay.log() == b"starting\nFATAL bad config\n", relay.log()
         assert "starting\r\n" in relay.text() and "FATAL bad config\r\n" in relay.text()
         assert relay.totals() == (2, 2, 0)
@@ -37,7 +28,7 @@ except KeyboardInterrupt:
 with Relay(["bash", "-c", f"{sys.executable} s.py & wait"]) as relay:
     relay.expect("1 received")
     relay.type(b"\x03")
-    expect_end(relay, 130, seconds=1)
+    relay.expect_end(130, seconds=1)
     assert relay.log() == b"ready\nsaving\nsaved\n", relay.log()
 
 # Once the command has gone, it works for the seconds in its arguments. At SIGTERM, it spends the
@@ -83,7 +74,7 @@ def expect_last_words(relay, workers, expected):
 
 def check(workers, ending):
     with start(workers, ending) as relay:
-        expect_end(relay, ending[1], seconds=min(max(seconds for _, seconds, _ in workers), 5))
+        relay.expect_end(ending[1], seconds=min(max(seconds for _, seconds, _ in workers), 5))
         expect_last_words(relay, workers, [f"w{n} done" for n, (_, seconds, _) in enumerate(workers) if seconds < 5])
 
 
@@ -91,7 +82,7 @@ def check_stop(workers, stop, code, after):
     with start(workers, ENDINGS[1]) as relay:
         time.sleep(after)
         stop(relay)
-        expect_end(relay, 7 if code > 0 else code, seconds=min(max(seconds for _, _, seconds in workers), 5))
+        relay.expect_end(7 if code > 0 else code, seconds=min(max(seconds for _, _, seconds in workers), 5))
         expect_last_words(relay, workers, [f"w{n} saved" for n, (_, _, seconds) in enumerate(workers) if seconds < 5])
 
 
@@ -105,30 +96,30 @@ for ending in ENDINGS:
 check([(launch, seconds, 0) for launch in LAUNCHES for seconds in [4, TOO_LONG]], ENDINGS[2])
 
 with Relay(["sh", "-c", "sleep 30 & echo $!; exit 3"]) as relay:
-    expect_end(relay, 3, seconds=5)
+    relay.expect_end(3, seconds=5)
     wait_for(lambda: state_of(int(relay.log())) in "XZ", "the hangup", seconds=2)
 
 for last_line, code in ENDINGS[1:]:
     with Relay(["sh", "-c", f"trap '' HUP; sleep 60 & echo $!; {last_line}"]) as relay:
-        expect_end(relay, code, seconds=5)
+        relay.expect_end(code, seconds=5)
         assert kill_if_running(int(relay.log())), "a process that ignores the hangup was killed"
 
 # Keys still reach the service's terminal during that wait.
 with Relay(["sh", "-c", "cat </dev/tty >got & exit 3"]) as relay:
     relay.pass_time(1)
     relay.type(b"hello\r\x04")
-    expect_end(relay, 3, seconds=0, slack=1)
+    relay.expect_end(3, seconds=0, slack=1)
     assert (Path("got").read_text(), relay.log()) == ("hello\n", b"")
 
 # A stop during that wait is like any other, and has 5 s of its own.
 for stop, code in STOPS:
     check_stop([(launch, TOO_LONG, 0.3) for launch in LAUNCHES], stop, code, after=0)
-check_stop([(launch, TOO_LONG, seconds) for launch in LAUNCHES for seconds in [4, TOO_LONG]], *STOPS[0], after=2)
+check_stop([(launch, TOO_LONG, seconds) for launch in LAUNCHES for seconds in [4, TOO_LONG]], *QUIT, after=2)
 
 with Relay(["sh", "-c", "sleep 30 & echo $!; exit 3"]) as relay:
     time.sleep(1)
     relay.type(b":quit\r")
-    expect_end(relay, 3, seconds=0)
+    relay.expect_end(3, seconds=0)
     assert not kill_if_running(int(relay.log()))
 
 # They don't spend their 5 s waiting for a terminal that's behind. Every line here is shown.

@@ -3,7 +3,7 @@
 import random, sys, time
 from pathlib import Path
 from harness import Relay, kill_if_running, pause
-from launches import LAUNCHES, STOPS, TOO_LONG
+from stops import LAUNCHES, STOPS, TOO_LONG
 
 # At SIGTERM it works for the seconds in its arguments. A hangup would kill it.
 Path("worker.py").write_text("""

@@ -3,6 +3,7 @@
 import os, signal, sys, time
 from pathlib import Path
 from harness import Relay, kill_if_running, pause
+from stops import STOPS, by_signal
 
 # Prints 100 scans a second, for at most a minute, and takes 1 s to save.
 Path("s.py").write_text("""
@@ -37,17 +38,14 @@ def service_pid():
     return int(Path("pid").read_text())
 
 
-def expect_end(relay, code, seconds):
+def expect_stopped(relay, code, seconds):
     """Call this as soon as the relay has been told to stop."""
-    started = time.monotonic()
-    ended_with = relay.finish()
-    took = time.monotonic() - started
+    relay.expect_end(code, seconds)
     assert not kill_if_running(service_pid()), "the service was left running"
-    assert ended_with == code and seconds - 0.5 < took < seconds + 2, (ended_with, took)
 
 
 def expect_saved(relay, code):
-    expect_end(relay, code, seconds=1)
+    expect_stopped(relay, code, seconds=1)
     assert relay.log().endswith(b"saving\nsaved\n"), relay.log()[-100:]
     if relay.terminal is not None:
         assert "saving\r\n" in relay.text() and "saved\r\n" in relay.text()
@@ -55,17 +53,10 @@ def expect_saved(relay, code):
         assert relay.has_restored_modes()
 
 
-with start(SCRIPT) as relay:
-    relay.type(b":quit\r")
-    expect_saved(relay, 143)
-
-with start(SCRIPT) as relay:
-    os.kill(relay.pid, signal.SIGTERM)
-    expect_saved(relay, -signal.SIGTERM)
-
-with start(SCRIPT) as relay:
-    relay.hang_up()
-    expect_saved(relay, -signal.SIGHUP)
+for stop, code in STOPS:
+    with start(SCRIPT) as relay:
+        stop(relay)
+        expect_saved(relay, code)
 
 with start(SCRIPT) as relay:
     relay.type(b"\x03")
@@ -75,21 +66,27 @@ for command, code in [(SCRIPT, 143), (SERVICE, 137)]:
     with start(command + ["stubborn"]) as relay:
         asked = time.monotonic()
         relay.type(b":quit\r")
-        expect_end(relay, code, seconds=5)
+        expect_stopped(relay, code, seconds=5)
         scans = [line.split() for line in relay.log().splitlines()]
         assert [scan[1] for scan in scans] == [b"PK%d" % n for n in range(len(scans))]
         assert float(scans[-1][3]) > asked + 4.5
+
+with Relay(["sh", "-c", "trap '' TERM; echo stubborn; sleep 100"]) as relay:
+    relay.expect("stubborn")
+    relay.type(b":quit\r")
+    assert relay.finish() == 128 + signal.SIGKILL
 
 with start(SERVICE) as relay:
     pause(service_pid())
     relay.type(b":quit\r")
     expect_saved(relay, 0)
 
-for number in [signal.SIGUSR1, signal.SIGUSR2, signal.SIGALRM]:
+for stop, code in map(by_signal, [signal.SIGUSR1, signal.SIGUSR2, signal.SIGALRM]):
     with start(SERVICE) as relay:
-        os.kill(relay.pid, number)
-        expect_saved(relay, -number)
+        stop(relay)
+        expect_saved(relay, code)
 
+# A second signal doesn't cut the time short.
 for number in [signal.SIGINT, signal.SIGTERM, signal.SIGUSR1]:
     with start(SCRIPT) as relay:
         os.kill(relay.pid, number)

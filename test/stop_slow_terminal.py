@@ -1,7 +1,9 @@
 #!/usr/bin/env python3
-"""However the relay ends, the service ends too, and its last words are in the log."""
+"""At a stop, the service's last words are logged even if the terminal is behind, stalled or gone."""
 import itertools, os, signal, termios, time
-from harness import Relay, python, wait_for
+from harness import Relay, python, state_of, wait_for
+from samples import print_new_messages
+from stops import QUIT, by_signal, saves_at_stop
 
 # Every line is shown, so the terminal has to take them all.
 SERVICE = """
@@ -62,41 +64,24 @@ with start() as relay:
     expect_whole_log(relay)
 
 # However it's told to stop, a terminal that's behind doesn't keep the service from finishing.
-STOPS = {
-    ":quit": lambda relay: relay.type(b":quit\r"),
-    "SIGTERM": lambda relay: os.kill(relay.pid, signal.SIGTERM),
-    "SIGHUP": lambda relay: os.kill(relay.pid, signal.SIGHUP),
-}
-for stop, bytes_per_second in itertools.product(STOPS, [0, 10_000]):
+for (stop, code), bytes_per_second in itertools.product([QUIT, by_signal(signal.SIGTERM), by_signal(signal.SIGHUP)], [0, 10_000]):
     with start(last_lines=30_000) as relay:
         def has_finished():
             time.sleep(0.1)
             relay.read(bytes_per_second // 10)
             return b"total" in relay.log()
 
-        STOPS[stop](relay)
-        wait_for(has_finished, f"the last words after {stop}, at {bytes_per_second} bytes a second", seconds=10)
+        stop(relay)
+        wait_for(has_finished, f"the last words after the stop with code {code}, at {bytes_per_second} bytes a second", seconds=10)
         relay.finish()
         expect_whole_log(relay)
 
-with Relay(["sh", "-c", "trap '' TERM; echo stubborn; sleep 100"]) as relay:
-    relay.expect("stubborn")
-    relay.type(b":quit\r")
-    assert relay.finish() == 128 + signal.SIGKILL
-
-# A process that's left behind with the terminal open doesn't keep the relay waiting.
-with Relay(["sh", "-c", "trap '' HUP; sleep 200 & echo $! > left; seq 5000; exit 7"]) as relay:
-    assert relay.finish() == 7
-    os.kill(int(open("left").read()), signal.SIGKILL)
-    assert relay.totals()[0] == 5000
-
-# What's printed just before an exit isn't lost.
-for _ in range(50):
-    with Relay(["seq", "3000"]) as relay:
-        assert relay.finish() == 0
-        assert relay.log().split() == [b"%d" % n for n in range(1, 3001)]
-
-# A service that closes its terminal and opens it again is still read.
-with Relay(["sh", "-c", "exec < /dev/null > /dev/null 2>&1; sleep 0.5; seq 100000 > /dev/tty"]) as relay:
-    assert relay.finish() == 0
-    assert relay.totals()[0] == 100000
+# If its terminal is never read again, the relay still ends, within 15 s and 5 more for Stet's exit.
+for number in [signal.SIGTERM, signal.SIGUSR1]:
+    with Relay(saves_at_stop(print_new_messages(1_000_000))) as relay:
+        relay.expect("ready")
+        time.sleep(1)
+        os.kill(relay.pid, number)
+        wait_for(lambda: state_of(relay.pid) == "Z", "the relay to end", seconds=30)
+        assert relay.wait() == -number and relay.log().endswith(b"saved\n"), number
+        assert relay.has_restored_modes(), number
