@@ -1,8 +1,9 @@
 # Type Through the Flood
 
-`flood` keeps a chatty service's console usable, on Linux. It runs the service on a pseudo-terminal,
-learns the templates of its repeated messages, and folds those into live counters above a steady
-input line. Unfamiliar and rare lines are printed in full, and all the output goes to a log.
+`flood` is for a Linux service that prints hundreds of lines a second into the same console where you
+type its commands. You start the service through `flood`, which relays between the two of you. It learns
+which messages repeat, and folds those into live counters above a steady input line. New and rare lines
+are still printed in full, and all the output goes to a log.
 
     02:13:16 INFO scan parcel=PK100456 depot=Glasgow status=DAMAGED
     02:13:17 WARN belt 1 has jammed at Bristol
@@ -17,9 +18,29 @@ input line. Unfamiliar and rare lines are printed in full, and all the output go
 
 ## Running it
 
+Build it, and then run this in a terminal. The service here just prints 501 lines.
+
     stet build -o tmp/flood
-    tmp/flood demo/tracker.py                        # a pretend parcel service, in Python
-    tmp/flood --log tracker.log demo/tracker.py
+    tmp/flood --log scans.log sh -c 'seq -f "scan PK%g status=ok" 100 599; echo "scan PK600 status=LOST"'
+
+It shows the first nine scans while it learns them, counts the rest, and shows the odd one:
+
+    flood: the complete output is in scans.log
+    scan PK100 status=ok
+    scan PK101 status=ok
+    scan PK102 status=ok
+    scan PK103 status=ok
+    scan PK104 status=ok
+    scan PK105 status=ok
+    scan PK106 status=ok
+    scan PK107 status=ok
+    scan PK108 status=ok
+    scan PK600 status=LOST
+     #1        491           scan * status=ok
+    flood: 501 received = 10 shown + 491 folded
+
+For a live screen like the one at the top, run `tmp/flood demo/tracker.py`, which is a pretend parcel
+service in Python. Type `where PK100042` to ask it something, and `:quit` to leave.
 
 The command line is `flood [--log FILE] COMMAND [ARGUMENT...]`. Without `--log`, the log is a new
 `flood-TIME.log` in the working folder. What you type goes to the service at Enter, apart from these:
@@ -38,11 +59,41 @@ The command line is `flood [--log FILE] COMMAND [ARGUMENT...]`. Without `--log`,
 | `::text` | send `:text` to the service |
 | Ctrl-C, `Ctrl-\`, Ctrl-D | interrupt the service, make it quit, or end its input |
 
-When the command ends by itself, the rest of its process group, such as a `tee` of its output, gets up to
-5 s to end too. What they print is logged and counted, and any that remain are hung up on. The relay then
-ends with the command's exit code, or 128 plus the signal that killed it. Its own codes are 2 for a wrong
-command line, 126 or 127 if the service can't be run or found, and 125 for any other failure, such as no
-terminal or an incomplete log.
+The service is COMMAND and the rest of its process group. When the command ends by itself, the other
+processes, such as a `tee` of its output, get up to 5 s to end too. What they print is logged and counted,
+and any that remain are hung up on. The relay then ends with the command's exit code, or 128 plus the
+signal that killed it. Its own codes are 2 for a wrong command line, 126 or 127 if the service can't be
+run or found, and 125 for any other failure, such as no terminal or an incomplete log.
+
+## When a line is folded
+
+A line is folded when it's like lines that have been coming lately, and has nothing unusual in it.
+
+The relay splits each line into words. Lines that have as many words, and mostly the same ones, share a
+*template*, and each position in a template is a *place*. A template, or a word in one of its places, is
+*common* once it has been seen three times with no gap of over 10 s, and until there is such a gap. Unless
+you mute it, a line is folded only if its template is common, and so is each of its words in its place. So
+a line that repeats exactly is shown three times and then counted, while one that comes once a minute is
+always shown.
+
+Some places, such as a parcel's number, hardly ever repeat. A place keeps track of 8 *numbers*, which are
+any words with a digit in them, and 16 other words. When more than that keep coming, the place *varies
+freely*, and a new value of that kind no longer stands out. A number can still stand out by its *start*,
+which is what comes before its first digit. So `E500` is shown among `PK100` and `PK101`.
+
+The first line of a new template is always shown, in bold. So is a line that names a parcel that you
+follow, in yellow. A line of over 64 KiB is shown in parts, and counts once. Nothing new becomes common for
+1 s after you send a line or Ctrl-C, so that the service's reply is shown. NOTES.md has the finer rules.
+
+## Reading a counter
+
+     #1      5,892    263/s  * INFO scan parcel=* depot={York|Leeds} status=ok
+
+The row gives the counter's number, how many lines it has folded, how many it's folding a second, and its
+*label*, which describes those lines. A word by itself was the same in all of them. Braces list the two or
+three values that they may have in a place, and `*` stands for any word. The row turns faint after 10 s
+with no line of its template. The bar below the counters has the totals, where lines shown plus lines
+folded equal lines received.
 
 ## Searching
 
@@ -74,45 +125,6 @@ a followed parcel, and a line of over 64 KiB.
 After `:unmute WORD`, the counter keeps its number, count and lines, as `unmuted: WORD`. Muting the word
 again resumes it. Both commands ignore ASCII case.
 
-## Limits
-
-- A full disk holds the service, under a red warning, until there's room or you stop it.
-- A password is shown as it's typed. What you type isn't logged, unless the service prints it, as a line
-  editor or `ssh` may. But the terminal's echo can't be locked off. A line is still logged and counted if
-  the service turns echo on at the instant that it's sent. So is unread input beyond the first 4 KB, if the
-  service turns echo on and starts to read within 0.1 s.
-- Ctrl-C doesn't take back the lines that the service's terminal already holds, which can be 20 KB. If
-  over 4 KB are waiting and the service throws its input away, as by `tcflush`, it may get a line's end.
-- A reply that takes over 1 s, or has the flood's shape, can be folded. Read it with `:open`, or in the log.
-- There's no list of words that are always shown. An odd value can be folded where values vary freely,
-  such as `at UNKNOWN` among 17 depots, or a first `status=500` just after eight other rare codes.
-  `:follow UNKNOWN` shows it.
-- Where the rest of a word with a digit varies freely, only its start, before that digit, makes it stand
-  out. So `scanned(PK7@FIRE)` is folded among ten cities, as is `3号传送带起火` among lines that begin with a
-  number. Where the starts vary freely too, as in `RX123456789GB`, even a first `E500_TIMEOUT` is folded.
-  `E12345678` passes for a hash.
-- A muted word also hides other messages that have it and fit a known template, such as `printer 3 is low
-  on ink` after `printer 1 is low on paper`. Each muted word is looked for in each line, so 100 of them
-  made folding three or four times slower.
-- Muting hides nothing if each line is a new template, as with `heartbeat` and two random names. On a short
-  screen, busy counters may leave a muted word's only in `:counters`.
-- A base64 value that ends in `=` and has no digit is taken for a key, so its line is shown as new.
-- A progress line that uses only carriage returns is one long line, and is never folded.
-- Quick resizes, as in dragging a tmux window, can erase shown lines from the screen. The log has them.
-- The service doesn't inherit open files, so `flood cat <(echo config)` and `3<file` don't work.
-- Counters are never dropped, so memory grows with them. 100 counters of 32,000-word lines took 700 MB.
-- `:open` reaches back 200 lines. `:search` finds the rest.
-- Don't count on a search to notice an edit in place that keeps the log's size. Checksums nearly always
-  do, and then the line counts as not searched. So do lines that an edit has moved.
-- If the log is cut or edited more than about a million lines back, up to 36 KiB around that place
-  may count as not searched too.
-- A search doesn't cover a line of over 64 KiB until it has ended, though the totals count it from its
-  first part. Meanwhile the title gives one line fewer, and `:follow` shows only the rest of that line.
-- Knowing where the lines are takes 8 MB, and about 2 MB more for each GB of the log. Each addition by
-  another program takes about 70 bytes. Open results hold the lines that they list.
-- A process that has left the command's process group, as by `setsid` or a shell's job control, isn't
-  asked to stop, or waited for.
-
 ## Stopping it
 
 `:quit`, a signal or a closed terminal sends SIGTERM to every process in the command's process group,
@@ -124,7 +136,70 @@ The signals that end the relay cleanly are SIGTERM, SIGINT, SIGHUP, SIGQUIT, SIG
 SIGALRM, and also SIGVTALRM, SIGPROF, SIGXCPU, SIGIO, SIGPWR and the real-time ones. It stops the service,
 restores your terminal, and then ends by that signal. A second one doesn't cut the 5 s short.
 
+## Limits
+
+The ones that most users will meet come first.
+
+**Lines that are folded when you might want them.**
+- There's no list of words that are always shown. An odd value can be folded where values vary freely,
+  such as `at UNKNOWN` among 17 depots, or a first `status=500` just after eight other rare codes.
+  `:follow UNKNOWN` shows it.
+- A reply that takes over 1 s, or has the flood's shape, can be folded. Read it with `:open`, or in the log.
+- `:open` reaches back 200 lines. `:search` finds the rest.
+- Where the rest of a number varies freely, only its start makes it stand out. So `scanned(PK7@FIRE)` is
+  folded among ten cities, as is `3号传送带起火` among lines that begin with a number. Where the starts vary
+  freely too, as in `RX123456789GB`, even a first `E500_TIMEOUT` is folded. `E12345678` passes for a hash,
+  so its `E` doesn't count as a start.
+
+**Lines that aren't folded.**
+- A progress line that uses only carriage returns is one long line, and is never folded.
+- A word that ends in `=` and has no digit is taken for a key, like `status=`, and lines with different keys
+  never share a template. So a line with a base64 value like that is shown as new.
+
+**Typing.**
+- A password is shown as it's typed. What you type isn't logged, unless the service prints it, as a line
+  editor or `ssh` may.
+- Ctrl-C doesn't take back the lines that the service's terminal already holds, which can be 20 KB.
+- The terminal's echo can't be locked off. A typed line is still logged and counted if the service turns
+  echo on at the instant that it's sent. So is unread input beyond the first 4 KB, if the service turns
+  echo on and starts to read within 0.1 s.
+- If over 4 KB of input are waiting and the service throws its input away, as by `tcflush`, it may get just
+  a line's end.
+
+**Muting.**
+- A muted word also hides other messages that have it and fit a known template, such as `printer 3 is low
+  on ink` after `printer 1 is low on paper`.
+- Muting hides nothing if each line is a new template, as with `heartbeat` and two random names.
+- On a short screen, busy counters may leave a muted word's counter only in `:counters`.
+- Each muted word is looked for in each line, so 100 of them made folding three or four times slower.
+
+**The screen, the disk and the service.**
+- Quick resizes, as in dragging a tmux window, can erase shown lines from the screen. The log has them.
+- A full disk holds the service, under a red warning, until there's room or you stop it.
+- The service doesn't inherit open files, so `flood cat <(echo config)` and `3<file` don't work.
+- A process that has left the command's process group, as by `setsid` or a shell's job control, isn't
+  asked to stop, or waited for.
+
+**Memory.**
+- Counters are never dropped, so memory grows with them. 100 counters of 32,000-word lines took 700 MB.
+- Knowing where the log's lines are takes 8 MB, and about 2 MB more for each GB of the log. Each addition by
+  another program takes about 70 bytes. Open results hold the lines that they list.
+
+**Searching.**
+- A search doesn't cover a line of over 64 KiB until it has ended, though the totals count it from its
+  first part. Meanwhile the title gives one line fewer, and `:follow` shows only the rest of that line.
+- Don't count on a search to notice an edit of the log that keeps its size. Checksums nearly always do,
+  and then the line counts as not searched. So do lines that an edit has moved.
+- If the log is cut or edited more than about a million lines back, up to 36 KiB around that place
+  may count as not searched too.
+
 ## What's proved, and what's tested
+
+A rule that's proved holds for every input, and one that's tested holds for the inputs that were tried. In
+short, it's proved that what's read is logged before it's shown or folded, that the totals add up, and
+that neither a new template's first line nor a followed parcel's line is folded. Which other lines are
+rare enough to show, how soon Ctrl-C arrives and how the service is stopped are only tested. To check it
+all, run `stet prove --thorough` and `stet test --thorough --scripts`.
 
 The proofs follow the output from each read of the service's terminal to each write to yours. They're
 about calls that return, so they don't rule out a panic or a hang, and they take Stet's libraries as
@@ -152,9 +227,9 @@ stalled terminal isn't taken for lost, and that a frame's bytes put those lines 
 
 Whether a line that fits a template is rare or common is only tested. So only tests keep a first
 `status=FAILED` visible in a flood of `status=ok`, even if that word has never varied, or `FIRE(belt3)`
-among `scanned(PK7@York)`. NOTES.md says when such a line is folded, or a reply is. It's also only tested
-how a line is split into words, keys and numbers, and which template wins when several fit. Random
-sessions of look-alike messages compare folding with a plain model.
+among `scanned(PK7@York)`. It's also only tested when a reply is folded, how a line is split into words,
+keys and numbers, and which template wins when several fit. Random sessions of look-alike messages compare
+folding with a plain model.
 
 **Labels.** It's proved that a template records the words of each line that its counter folds, that nothing
 it learns later drops one, and that a place which lists its values lists all that were recorded there.

@@ -29,3 +29,9 @@ with Relay(["sh", "-c", "cat >got"]) as relay:
     relay.type(b"sta\x0c\x1atus\r\x04")
     assert (relay.finish(), relay.totals()) == (0, (0, 0, 0))
     assert Path("got").read_text() == "status\n"
+
+# This is the example in README.md.
+with Relay(["sh", "-c", 'seq -f "scan PK%g status=ok" 100 599; echo "scan PK600 status=LOST"']) as relay:
+    assert (relay.finish(), relay.totals()) == (0, (501, 10, 491))
+    assert re.findall(r"scan PK(\d+) status=\w+\r\n", relay.text()) == [*map(str, range(100, 109)), "600"]
+    assert " #1        491           scan * status=ok\r\n" in relay.text()
