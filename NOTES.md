@@ -17,21 +17,21 @@
 
 ## Other rules
 
+README.md explains the terms, such as a place, common, a number and its start.
+
 Folding:
 - A line fits a template if it has as many words, the same keys (words that end in `=`), and the same word in at least half of the places. A place that has ever varied counts as different, and one where both have a digit isn't compared. A word with a digit is never a key.
 - Of the templates that a line fits, those with counters come first, then the one that agrees in most places, and then the earliest.
-- Something is common once it has been seen three times with no gap of over 10 s, and until there is one.
-- A line with no muted word is folded only if its template is common, and so is each of its words in its place.
-- A place lists up to 8 numbers (words with a digit) and 16 other words. It has no room for a time of day beside another number. Any value of that kind is common while the place varies freely, which is for 10 s after a value finds no room.
+- A place has no room for a time of day beside another number. Its numbers, or its other words, vary freely for 10 s after one of them finds no room in its list.
 - A full list forgets the values that haven't been seen for 10 s. But it forgets a number only if an earlier one, or a word without a digit, is still common there. A value's sightings count from when it's listed.
 - A number's outline has to be common too, by the rules for numbers. That's the word without 0-9, a-f and A-F, so `lost(PK7)` stands out among `scanned(PK6)`.
-- A number's start has to be common too. That's all before its first digit, which may be nothing, or before 8 hexadecimal digits in a row if those begin sooner. So `FIRE(belt3)` stands out among `scanned(PK6@York)`, and `E500` among `1042`.
+- A number's start may be nothing, so `E500` stands out among `1042`. It ends before 8 hexadecimal digits in a row, if those begin before the first digit. It has to be common, however freely the rest of the number varies.
 - A place lists up to 8 starts, and a full list forgets any that haven't been seen for 10 s. Starts vary freely for 10 s after one finds no room. They also do while 8 of the place's last 32 numbers had a new start, which is one that wasn't listed or hadn't been seen for 10 s.
 - Where numbers vary freely, even the first `17,5,500` is folded among `17,4,200`, which is one word. So is a 500 in a flood of 200s, if 8 other numbers held that place first.
-- For 1 s after a line or Ctrl-C is sent, nothing new becomes common. So a reply is only sure to be shown whole if it all comes within that second, has no muted word, and isn't like lines that are being folded already. One with the flood's own shape is folded, and a later one is learned like any output: 30 numbered rows show as 9.
+- A reply is only sure to be shown whole if it all comes within 1 s of the line or Ctrl-C, has no muted word, and isn't like lines that are being folded already. A later one is learned like any output: 30 numbered rows show as 9.
 - A line names a parcel if it has that text anywhere outside an escape sequence, ignoring ASCII case. Several can be followed at once.
 - A place in a label gives the listed values that have been common, and any others that the counter has folded there. It's `*` if that's over 3, or if its numbers or other words have ever varied freely.
-- A counter keeps its number and is never dropped. Of the templates with no counter, the stalest are forgotten beyond 1,000, or 100,000 words.
+- A counter keeps its number. Of the templates with no counter, the stalest are forgotten beyond 1,000, or 100,000 words.
 
 Muting:
 - A muted line keeps its template from going stale and being forgotten.
@@ -40,9 +40,8 @@ Muting:
 
 Lines and the screen:
 - A line ends at a line feed, or at the end of the output. Until then it isn't counted, and its end is drawn below the printed lines, in up to a third of the screen.
-- A line of over 64 KiB is never folded. It's shown in parts, and counts once.
 - The service gets `TERM=dumb`. Its colors and control characters are kept in the log and left off the screen, where a carriage return is a space.
-- A new template's line is bold, and a followed parcel's is yellow. The relay's notes aren't counted or logged.
+- The relay's notes aren't counted or logged.
 - Up to 8 counters are drawn, in a quarter of the screen, with active and large ones first.
 - If the terminal can't keep up with the lines to be shown, the service waits, unless it's being stopped or the command has ended. None is dropped, unless the terminal closes, fails a write, or stalls for 1 s after a signal.
 

@@ -1,4 +1,5 @@
-// All that the engineer sees, as one value. It uses no ports: relay.stet feeds it and draws it.
+// All that the engineer sees and has typed, as one value. It uses no ports: relay.stet feeds it and
+// draws it.
 
 part session/submitting
 
