@@ -1,5 +1,5 @@
 // Decides whether each line is shown or folded, and keeps the count of both. This file has the
-// order in which the rules apply, and the parts in folding/ have one subject each. In every file,
+// order in which the rules apply, and the parts in folding/ have one subject each. In all of them,
 // the spec functions come after the code.
 
 part folding/counters, folding/following, folding/matching, folding/muting

@@ -110,7 +110,7 @@ table style_for(reason: folding.Reason) -> tui.Style {
 pub fn Session.press(edit self, event: tui.Event, now: MonotonicTime) {
   claim every commands.parse returned request { was_carried_out(request, old self, self) }
 
-  // Only a command that names it drops a parcel, or mutes or unmutes a word.
+  // Nothing but the command for it unfollows a parcel, or mutes or unmutes a word.
   claim every parcel: Text {
     if (old @folder).follows(parcel) and not @folder.follows(parcel) {
       any commands.parse returned request { unfollows(request, parcel) }
